@@ -1,0 +1,100 @@
+// Splits a zone file into entries, and those into tokens (RFC 1035, section 5.1).
+
+// What's wrong with a zone file, for the person who wrote it.
+pub data Mistake { line: Int, message: Text }
+
+// `text` still has its escapes, since `\.` and `.` differ in a name.
+pub data Token { text: [u8], is_quoted: Bool = false }
+
+// One line, or several that are joined by parentheses. `line` is the number of the first.
+pub data Entry { line: Int, is_indented: Bool, tokens: List<Token> = [] }
+
+const byte_order_mark = "\u{feff}"
+const blank = ascii_set(" \t\r")
+const word_end = ascii_set(" \t\r;()\"")
+const quote = ascii_set("\"")
+
+// Leaves out comments and blank lines.
+pub fn entries(text: [u8]) -> List<Entry> fails Mistake {
+  var found = List<Entry>(), line = 0, is_open = false
+  var entry = Entry { line: 1, is_indented: false }
+  for bytes in (text.strip_prefix(byte_order_mark) else text).split('\n') {
+    line += 1
+    if not is_open {
+      entry = Entry { line, is_indented: bytes.skip(0, blank) > 0 }
+    }
+
+    read_line(bytes, line, edit entry.tokens, edit is_open)
+    if not is_open and not entry.tokens.is_empty() { found.push(entry) }
+  }
+
+  if is_open {
+    fail Mistake { line: entry.line, message: "a parenthesis is never closed" }
+  }
+
+  found
+}
+
+// `is_open` says whether a parenthesis is waiting to be closed.
+fn read_line(bytes: [u8], line: Int, edit tokens: List<Token>, edit is_open: Bool) {
+  from bytes
+
+  var at = bytes.skip(0, blank)
+  while at < bytes.size and bytes[at] != ';' {
+    match bytes[at] {
+      '(' | ')' => {
+        if is_open == (bytes[at] == '(') {
+          fail Mistake { line, message: "unexpected parenthesis" }
+        }
+
+        is_open = not is_open
+        at += 1
+      }
+      '"' => {
+        end = find_unescaped(bytes, at + 1, quote)
+        if end == bytes.size { fail Mistake { line, message: "a quote is never closed" } }
+        tokens.push(Token { text: bytes[at + 1..end], is_quoted: true })
+        at = end + 1
+      }
+      else => {
+        end = find_unescaped(bytes, at, word_end)
+        tokens.push(Token { text: bytes[at..end] })
+        at = end
+      }
+    }
+
+    at = bytes.skip(at, blank)
+  }
+}
+
+// Returns the position of the first byte in `wanted` that isn't escaped, or else the size.
+pub fn find_unescaped(bytes: [u8], from: Size, wanted: AsciiSet) -> Size {
+  var is_escaped = false
+  for at in from..bytes.size {
+    if not is_escaped and wanted.has(bytes[at]) { return at }
+    is_escaped = not is_escaped and bytes[at] == '\\'
+  }
+
+  bytes.size
+}
+
+// Replaces each `\DDD` with the byte that has that decimal value, and any other `\X` with X.
+// Returns none if an escape is incomplete or out of range.
+pub fn unescape(text: [u8]) -> List<u8>? {
+  var bytes = List<u8>(), at = 0
+  while at < text.size {
+    if text[at] != '\\' {
+      bytes.push(text[at])
+      at += 1
+    } else if (try text.get(at + 1)).is_digit() {
+      digits = try text.slice(at + 1, at + 4)
+      bytes.push(try u8.of(try digits.parse_digits(10)))
+      at += 4
+    } else {
+      bytes.push(text[at + 1])
+      at += 2
+    }
+  }
+
+  bytes
+}
