@@ -7,3 +7,5 @@ pub const max_name_size = 255  // in bytes, as it's sent without compression
 
 pub type Label = List<u8> where 1 <= it.size <= max_label_size
 pub type Name = List<Label>
+
+pub fn wire_size(name: [Label]) -> Int { name.sum(label => label.size + 1) + 1 }

@@ -1,0 +1,142 @@
+// Reads the fields of one entry in a zone file: names, numbers, times and records' values.
+import addr
+import ./name { Label, Name, max_name_size, wire_size }
+import ./record { Kind, Seconds, ShortString, Soa, Value }
+import ./tokens { Entry, Mistake, Token, find_unescaped, unescape }
+
+const dot = ascii_set(".")
+const digits = ascii_set("0123456789")
+const max_value_size = 0xffff  // A record's length is sent in 16 bits.
+
+// `origin` is what `@` stands for, and what's added to a name that doesn't end in a dot.
+pub type Fields { line: Int, rest: [Token], origin: Name? }
+
+pub fn new(entry: Entry, take origin: Name?) -> Fields {
+  Fields { line: entry.line, rest: entry.tokens, origin }
+}
+
+pub fn Fields.mistake(self, take message: Text) -> Mistake { Mistake { line: @line, message } }
+
+fn Fields.invalid(self, text: [u8], what: Str) -> Mistake {
+  @mistake("`{text.utf8_lossy()}` isn't {what}")
+}
+
+// Returns the next field's text without moving past it.
+pub fn Fields.peek(self) -> [u8]? { @rest.first()?.text }
+
+// `what` says which field is expected, as in "a name".
+pub fn Fields.word(edit self, what: Str) -> [u8] {
+  token = @rest.first() else fail @mistake("{what} is missing")
+  if token.is_quoted { fail @mistake("{what} can't be in quotes") }
+  @rest = @rest[1..]
+  token.text
+}
+
+pub fn Fields.finish(self) {
+  if @peek() is some(text) { fail @invalid(text, "expected here") }
+}
+
+pub fn Fields.name(edit self) -> Name {
+  text = @word("a name")
+  if text == "." { return [] }
+
+  var labels = Name(), at = 0
+  while text != "@" and at < text.size {
+    end = find_unescaped(text, at, dot)
+    bytes = unescape(text[at..end]) else fail @invalid(text, "a name")
+    labels.push(Label.of(bytes.lower_ascii()) else fail @invalid(text, "a name"))
+    at = end + 1
+  }
+
+  ends_in_dot = at == text.size
+  if not ends_in_dot {
+    labels += @origin else fail @mistake("a relative name needs an $ORIGIN")
+  }
+
+  if wire_size(labels) > max_name_size { fail @invalid(text, "short enough for a name") }
+  labels
+}
+
+fn Fields.number(edit self, limit: u32) -> u32 {
+  text = @word("a number")
+  if text.parse_digits(10) is some(number) and 0 <= number <= limit { return u32(number) }
+  fail @invalid(text, "a number from 0 to {limit}")
+}
+
+fn Fields.short_number(edit self) -> u16 { u16(@number(0xffff)) }
+
+pub fn Fields.seconds(edit self) -> Seconds {
+  text = @word("a time")
+  parse_seconds(text) else fail @invalid(text, "a time from 0 to 2147483647 seconds")
+}
+
+table seconds_in(unit: u8) -> Int? {
+  's'  => 1
+  'm'  => 60
+  'h'  => 3600
+  'd'  => 86_400
+  'w'  => 604_800
+  else => none
+}
+
+// Reads a number of seconds, or numbers with units, as in 1h30m.
+fn parse_seconds(text: [u8]) -> Seconds? {
+  if text.parse_digits(10) is some(number) { return Seconds.of(number) }
+
+  var total: Seconds = 0, at = 0
+  while at < text.size {
+    end = text.skip(at, digits)
+    count = try Seconds.of(try text[at..end].parse_digits(10))
+    unit = try seconds_in((try text.get(end)).lower_ascii())
+    total = try Seconds.of(unit * count + total)
+    at = end + 1
+  }
+
+  total
+}
+
+// Reads all the remaining fields, of which there has to be one at least.
+fn Fields.strings(edit self) -> List<ShortString> {
+  if @rest.is_empty() { fail @mistake("a string is missing") }
+  strings = @rest.map(token => {
+    bytes = unescape(token.text) else fail @invalid(token.text, "escaped properly")
+    ShortString.of(bytes) else fail @mistake("a string is over 255 bytes, so split it into several")
+  })
+
+  if strings.sum(string => string.size + 1) > max_value_size {
+    fail @mistake("a record is over {max_value_size} bytes")
+  }
+
+  @rest = []
+  strings
+}
+
+pub fn Fields.value(edit self, kind: Kind) -> Value {
+  match kind {
+    :a => {
+      text = @word("an address")
+      if addr.parse(text) is some(:v4(bits)) { return :a(bits) }
+      fail @invalid(text, "an IPv4 address")
+    }
+    :aaaa => {
+      text = @word("an address")
+      if addr.parse(text) is some(:v6(high, low)) { return :aaaa(high, low) }
+      fail @invalid(text, "an IPv6 address")
+    }
+    :ns => :ns(@name())
+    :cname => :cname(@name())
+    :ptr => :ptr(@name())
+    :mx => :mx(@short_number(), @name())
+    :srv => :srv(@short_number(), @short_number(), @short_number(), @name())
+    :txt => :txt(@strings())
+    :soa => :soa(Box.of(Soa {
+      primary: @name(),
+      mailbox: @name(),
+      serial: @number(0xffff_ffff),
+      refresh: @seconds(),
+      retry: @seconds(),
+      expire: @seconds(),
+      negative_ttl: @seconds(),
+    }))
+  }
+}

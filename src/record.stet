@@ -1,0 +1,41 @@
+// The records that a zone can hold.
+import ./name { Name }
+
+// A record's type, with its number in a message.
+pub table Kind | code: u16 {
+  a            | 1
+  ns           | 2
+  cname        | 5
+  soa          | 6
+  ptr          | 12
+  mx           | 15
+  txt          | 16
+  aaaa         | 28
+  srv          | 33
+}
+
+pub type Seconds = u32 where it <= 0x7fff_ffff  // RFC 2181, section 8
+pub type ShortString = List<u8> where it.size <= 255
+
+pub data Soa {
+  primary: Name,
+  mailbox: Name,
+  serial: u32,
+  refresh: Seconds,
+  retry: Seconds,
+  expire: Seconds,
+  negative_ttl: Seconds,  // how long a caller may remember that something is missing
+}
+
+pub type Value =
+  | a(u32)
+  | ns(Name)
+  | cname(Name)
+  | soa(Box<Soa>)
+  | ptr(Name)
+  | mx(preference: u16, host: Name)
+  | txt(List<ShortString>)
+  | aaaa(high: u64, low: u64)
+  | srv(priority: u16, weight: u16, port: u16, host: Name)
+
+pub data Record { owner: Name, ttl: Seconds, value: Value }
