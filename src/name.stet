@@ -9,3 +9,6 @@ pub type Label = List<u8> where 1 <= it.size <= max_label_size
 pub type Name = List<Label>
 
 pub fn wire_size(name: [Label]) -> Int { name.sum(label => label.size + 1) + 1 }
+
+// Whether `name` is `domain` or is below it.
+pub fn is_within(name: [Label], domain: [Label]) -> Bool { name.ends_with(domain) }

@@ -39,3 +39,20 @@ pub type Value =
   | srv(priority: u16, weight: u16, port: u16, host: Name)
 
 pub data Record { owner: Name, ttl: Seconds, value: Value }
+
+// All of one name's records of one kind. They're sent together or not at all.
+pub data RecordSet { kind: Kind, ttl: Seconds, values: List<Value> }
+
+pub fn Value.kind(self) -> Kind {
+  match self {
+    :a(_) => :a
+    :ns(_) => :ns
+    :cname(_) => :cname
+    :soa(_) => :soa
+    :ptr(_) => :ptr
+    :mx(_, _) => :mx
+    :txt(_) => :txt
+    :aaaa(_, _) => :aaaa
+    :srv(_, _, _, _) => :srv
+  }
+}

@@ -1,0 +1,72 @@
+// The records for one domain, and the search for a name among them.
+import ./name { Label, Name, is_within }
+import ./record { Record, RecordSet, Seconds, Soa }
+
+pub type Zone {
+  pub readonly apex: Name,
+
+  // The SOA as it's sent with a negative answer, whose TTL it sets (RFC 2308, section 3).
+  pub readonly negative_soa: RecordSet,
+
+  // Every name that exists. One that only has records below it is here too, with no sets.
+  nodes: Map<Name, List<RecordSet>>,
+}
+
+// Why a record can't be added.
+pub table Conflict | message: Str {
+  outside_zone     | "the name is outside the zone"
+  second_soa       | "a zone has only one SOA record"
+  beside_alias     | "a name with a CNAME record can't have any other"
+}
+
+pub type Search = exact([RecordSet]) | missing
+
+pub fn Zone.new(apex: Name, ttl: Seconds, soa: Soa) -> Zone {
+  set = RecordSet { kind: :soa, ttl, values: [:soa(Box.of(soa))] }
+  negative_soa = RecordSet { ..set, ttl: min(ttl, soa.negative_ttl) }
+  var zone = Zone { apex, negative_soa, nodes: Map() }
+  zone.add_name(apex)
+  zone.nodes[apex] = [set]
+  zone
+}
+
+// Makes a name exist, along with its ancestors.
+fn Zone.add_name(edit self, name: [Label]) {
+  for start in reverse 0..name.size + 1 {
+    if not @nodes.has(name[start..]) { @nodes[name[start..]] = [] }
+  }
+}
+
+// A repeated record counts once, and a set has the lowest of its TTLs (RFC 2181, section 5).
+pub fn Zone.add(edit self, record: Record) fails Conflict {
+  if @conflict(record) is some(conflict) { fail conflict }
+
+  @add_name(record.owner)
+  edit sets = @nodes[record.owner]
+  kind = record.value.kind()
+  if edit sets.first_where(set => set.kind == kind) is some(set) {
+    set.ttl = min(set.ttl, record.ttl)
+    set.values.push_unique(record.value)
+  } else {
+    sets.push(RecordSet { kind, ttl: record.ttl, values: [record.value] })
+  }
+}
+
+fn Zone.conflict(self, record: Record) -> Conflict? {
+  if not is_within(record.owner, @apex) { return :outside_zone }
+  if record.value is :soa(_) { return :second_soa }
+
+  for set in try @nodes.get(record.owner) {
+    involves_alias = set.kind == :cname or record.value is :cname(_)
+    if involves_alias and not set.values.has(record.value) { return :beside_alias }
+  }
+
+  none
+}
+
+// `name` has to be within the zone.
+pub fn Zone.search(self, name: [Label]) -> Search {
+  from self
+
+  if @nodes.get(name) is some(sets) { :exact(sets) } else { :missing }
+}

@@ -1,0 +1,81 @@
+// Builds a zone from the text of its file (RFC 1035, section 5).
+import ./fields { Fields }
+import ./name { Name }
+import ./record { Kind, Record, Seconds }
+import ./tokens { Entry, Mistake }
+import ./zone { Zone }
+
+// What an entry takes from earlier ones.
+type Context {
+  origin: Name? = none,
+  default_ttl: Seconds? = none,
+  last_ttl: Seconds? = none,
+  last_owner: Name? = none,
+}
+
+pub fn parse(text: [u8]) -> Zone fails Mistake {
+  var context = Context {}, built: Zone? = none
+  for entry in tokens.entries(text) {
+    record = context.read_entry(entry) else continue
+    if edit built is some(zone) {
+      zone.add(record) catch conflict {
+        fail Mistake { line: entry.line, message: conflict.message }
+      }
+    } else {
+      :soa(soa) = record.value else fail missing_soa(entry.line)
+      built = Zone.new(record.owner, record.ttl, soa)
+    }
+  }
+
+  built else fail missing_soa(1)
+}
+
+fn missing_soa(line: Int) -> Mistake {
+  Mistake { line, message: "a zone begins with its SOA record" }
+}
+
+// Returns none for a directive.
+fn Context.read_entry(edit self, entry: Entry) -> Record? {
+  var input = fields.new(entry, @origin), record: Record? = none
+  if input.peek() is some(text) and text.starts_with("$") {
+    @read_directive(edit input)
+  } else {
+    if not entry.is_indented { @last_owner = input.name() }
+    record = @read_record(edit input)
+  }
+
+  input.finish()
+  record
+}
+
+fn Context.read_directive(edit self, edit input: Fields) {
+  directive = input.word("a directive").utf8_lossy()
+  match directive.upper_ascii() {
+    "$ORIGIN" => @origin = input.name()
+    "$TTL" => @default_ttl = input.seconds()
+    else => fail input.mistake("`{directive}` isn't a supported directive")
+  }
+}
+
+// Reads what follows the owner. The TTL and the class are optional, and can be in either order.
+fn Context.read_record(edit self, edit input: Fields) -> Record {
+  owner = @last_owner else fail input.mistake("the first record needs a name, and no indent")
+  var stated_ttl = read_ttl(edit input), word = input.word("a record type")
+  if word.equals_no_case_ascii("IN") {
+    stated_ttl = stated_ttl else read_ttl(edit input)
+    word = input.word("a record type")
+  }
+
+  kind = Kind.from_name(word.utf8_lossy().lower_ascii())
+    else fail input.mistake("`{word.utf8_lossy()}` isn't a supported record type")
+  @last_ttl = stated_ttl else @last_ttl
+  ttl = stated_ttl
+    else @default_ttl
+    else @last_ttl
+    else fail input.mistake("the record needs a TTL, or a $TTL line above it")
+  Record { owner, ttl, value: input.value(kind) }
+}
+
+fn read_ttl(edit input: Fields) -> Seconds? {
+  if input.peek()?.first() is some('0'..='9') { input.seconds() } else { none }
+}
