@@ -1,4 +1,6 @@
 // A DNS client for the tests. It's written from the RFCs, and shares no code with the server.
+import addr
+import cursor { Cursor }
 
 pub const type_codes: Map<Text, u16> = Map.of_pairs([
   ("A", 1),
@@ -40,4 +42,80 @@ pub fn question(name: Str, type_name: Str, class: u16 = 1) -> List<u8> {
 
 pub fn query(name: Str, type_name: Str) -> List<u8> {
   message(0, [1, 0, 0, 0], question(name, type_name))
+}
+
+const status_names: Map<Int, Text> = Map.of_pairs([
+  (0, "NOERROR"),
+  (1, "FORMERR"),
+  (2, "SERVFAIL"),
+  (3, "NXDOMAIN"),
+  (4, "NOTIMP"),
+  (5, "REFUSED"),
+])
+
+// `status` has the flags too, as in "NOERROR aa tc". Each record is written as in a zone file.
+pub data Response {
+  status: Text,
+  answers: List<Text> = [],
+  authority: List<Text> = [],
+  additional: List<Text> = [],
+}
+
+// Fails the test unless the bytes are exactly one well-formed reply.
+pub fn decode(bytes: [u8]) -> Response {
+  var input = cursor.new(bytes)
+  expect input.be16() == 0x1234
+  flags = input.be16()
+  expect flags & 0x80c0 == 0x8000  // It's a response, and doesn't offer recursion.
+  counts = [input.be16(), input.be16(), input.be16(), input.be16()]
+  for _ in 0..counts[0] {
+    _ = read_name(bytes, edit input)
+    _ = input.be32()
+  }
+
+  var response = Response { status: status_names[Int(flags & 0xf)] }
+  for _ in 0..counts[1] { response.answers.push(read_record(bytes, edit input)) }
+  for _ in 0..counts[2] { response.authority.push(read_record(bytes, edit input)) }
+  for _ in 0..counts[3] { response.additional.push(read_record(bytes, edit input)) }
+  expect input.is_at_end()
+
+  if flags & 0x400 != 0 { response.status += " aa" }
+  if flags & 0x200 != 0 { response.status += " tc" }
+  response
+}
+
+fn read_record(bytes: [u8], edit input: Cursor) -> Text {
+  owner = read_name(bytes, edit input)
+  code = input.be16()
+  type_name = type_codes.keys().filter(key => type_codes[key] == code)[0]
+  expect input.be16() == 1
+  ttl = input.be32()
+  end = input.be16() + input.position()
+
+  var words = [owner, "{ttl}", type_name].list()
+  match type_name {
+    "A" | "AAAA" =>
+      words.push("{addr.from_bytes(input.bytes(end - input.position())) else panic("bad address")}")
+    "TXT" => while input.position() < end { words.push(input.bytes(input.u8()).utf8_lossy()) }
+    "MX" => words += ["{input.be16()}", read_name(bytes, edit input)]
+    "SRV" => {
+      for _ in 0..3 { words.push("{input.be16()}") }
+      words.push(read_name(bytes, edit input))
+    }
+    "SOA" => {
+      for _ in 0..2 { words.push(read_name(bytes, edit input)) }
+      for _ in 0..5 { words.push("{input.be32()}") }
+    }
+    else => words.push(read_name(bytes, edit input))
+  }
+
+  expect input.position() == end
+  words.join(" ")
+}
+
+fn read_name(bytes: [u8], edit input: Cursor) -> Text {
+  size = input.u8()
+  if size == 0 { return "" }
+  expect size <= 63
+  "{input.bytes(size).utf8_lossy()}.{read_name(bytes, edit input)}"
 }

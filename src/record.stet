@@ -1,6 +1,8 @@
 // The records that a zone can hold.
 import ./name { Name }
 
+pub const internet_class: u16 = 1  // the class of every record
+
 // A record's type, with its number in a message.
 pub table Kind | code: u16 {
   a            | 1
