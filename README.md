@@ -1,3 +1,3 @@
 # Authoritative name server
 
-A DNS server over UDP. So far it has no zones, and refuses every query.
+A DNS server over UDP. It answers from zone files.

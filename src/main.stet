@@ -1,20 +1,48 @@
-// nameserver --listen HOST:PORT
+// nameserver --listen HOST:PORT --zone FILE [--zone FILE ...]
 //
 // An authoritative DNS server over UDP.
 import cli
 import io
 import net
 import serving
+import system
 import tasks
+import ./catalog { Catalog }
 import ./responder
+import ./zone_file
 
 const max_query_size = 4096  // A longer datagram is dropped.
 
-data Options is cli.Cli {
-  listen: net.Address,  // where queries arrive
+data Options {
+  listen: net.Address,   // where queries arrive
+  zone: List<cli.File>,  // a zone file to answer from, which can be given more than once
 }
 
+Options is cli.Cli { zone as "--zone" }
+
+data BadZone { reason: LogLine }
+
 data Datagram { sender: net.Peer, bytes: List<u8> }
+
+fn load_zones(files: [cli.File]) -> Catalog fails BadZone {
+  if files.is_empty() { fail BadZone { reason: "give at least one --zone" } }
+
+  var catalog = Catalog.new()
+  for file in files {
+    text = io.read(file.path()) catch e { fail BadZone { reason: "{e}" } }
+    zone = zone_file.parse(text) catch e {
+      fail BadZone { reason: system.unquoted_line("{file.text()}:{e.line}: {e.message}") }
+    }
+
+    if not catalog.add(zone) {
+      fail BadZone {
+        reason: system.unquoted_line("{file.text()}: an earlier file has the same zone"),
+      }
+    }
+  }
+
+  catalog
+}
 
 fn next_datagram(socket: net.Socket) -> tasks.Next<Datagram> {
   var bytes = List<u8>()
@@ -25,30 +53,33 @@ fn next_datagram(socket: net.Socket) -> tasks.Next<Datagram> {
   }
 }
 
-fn answer(socket: net.Socket, datagram: Datagram) {
-  bytes = responder.respond(datagram.bytes) else return
+fn answer(socket: net.Socket, catalog: Catalog, datagram: Datagram) {
+  bytes = responder.respond(catalog, datagram.bytes) else return
   _ = Udp.reply(socket, datagram.sender, bytes)  // If it's lost, the caller asks again.
 }
 
 // Returns true if it was told to stop, and false if the socket failed.
-fn serve(socket: net.Socket) -> Bool {
+fn serve(socket: net.Socket, catalog: Catalog) -> Bool {
   tasks.workers<Datagram>(
     limits: tasks.request_limits,
     () => next_datagram(socket),
-    datagram => answer(socket, datagram),
+    datagram => answer(socket, catalog, datagram),
   )
   tasks.is_canceled()
 }
 
 fn main() -> u8 {
-  Options { listen: address } = cli.read<Options>("nameserver") catch e { return cli.report(e) }
+  options = cli.read<Options>("nameserver") catch e { return cli.report(e) }
+  catalog = load_zones(options.zone) catch e { return io.report(2, "nameserver: {e.reason}") }
+
   _serving = serving.begin()
-  socket = net.listen_udp(address.host, address.port) catch e {
+  socket = net.listen_udp(options.listen.host, options.listen.port) catch e {
     return io.report(1, "nameserver: {e}")
   }
 
   port = LocalPort.of_socket(socket) else panic("an open UDP socket has a port")
-  Console.line("listening on {address.line_with_port(port)}")
-  was_told_to_stop = tasks.cancel_when(() => serve(socket), () => { _ = Signal.wait_for_term() })
+  Console.line("listening on {options.listen.line_with_port(port)}")
+  was_told_to_stop =
+    tasks.cancel_when(() => serve(socket, catalog), () => { _ = Signal.wait_for_term() })
   if was_told_to_stop { 0 } else { io.report(1, "nameserver: the socket failed") }
 }

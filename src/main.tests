@@ -1,11 +1,21 @@
 // These tests run the real main on a simulated network and clock.
-import server/scenarios { checkpoint, send_sigterm, udp_connect_to, write_bytes }
+import tasks
+import server/scenarios { checkpoint, run_command, send_sigterm, udp_connect_to, write_bytes }
 import ./client
+import ./samples { found, zone_text }
 
 with scenarios
 
 fn with_server(scenario: fn()) {
-  scenarios.run(main, settings: ["--listen", "127.0.0.1:8090"], scenario)
+  scenarios.run(
+    main,
+    settings: ["--listen", "127.0.0.1:8090", "--zone", "lan.zone", "--zone", "lab.zone"],
+    files: [
+      ("lan.zone", zone_text("lan", "www A 10.0.0.1")),
+      ("lab.zone", zone_text("lab", "www A 10.0.0.2")),
+    ],
+    scenario,
+  )
 }
 
 // Sends a datagram from the named caller, and returns the reply, which is empty if there's none.
@@ -27,4 +37,36 @@ test "the server stops promptly when it's told to" {
     send_sigterm()
     expect since.exit_codes() == [0] and checkpoint().at - since.at < 1000
   })
+}
+
+test "callers who ask at once each get their own answer" {
+  with_server(() => {
+    names = ["www.lan", "www.lab", "www.lan"]
+    replies = simulate(only: [], () => {
+      tasks.map_index(3, i => send("caller-{i}", client.query(names[i], "A")))
+    })
+
+    for i, last_byte in [1, 2, 1] {
+      expect client.decode(replies[i]) == found(["{names[i]}. 60 A 10.0.0.{last_byte}"])
+    }
+  })
+}
+
+test "the server doesn't start unless all its zones are good" {
+  (zones, complaint) = each(
+    ("", "give at least one --zone"),
+    ("--zone good --zone bad", "bad:4: `10.0.0` isn't an IPv4 address"),
+    ("--zone good --zone good", "good: an earlier file has the same zone"),
+    ("--zone absent", "absent"),
+  )
+  scenarios.run(
+    main,
+    autostart: false,
+    files: [("good", zone_text("lan", "")), ("bad", zone_text("lab", "www A 10.0.0"))],
+    () => {
+      outcome = run_command("--listen 127.0.0.1:8090 {zones}")
+      expect outcome.exit_code == 2 and outcome.stdout == ""
+      expect outcome.stderr.contains(complaint)
+    },
+  )
 }

@@ -1,15 +1,26 @@
 // Turns a datagram into its reply.
+import ./catalog { Catalog }
+import ./lookup
 import ./query { Query }
+import ./record { internet_class }
 import ./reply { Reply }
 
+const any_class: u16 = 255
+
 // Returns none if the datagram gets no reply.
-pub fn respond(datagram: [u8]) -> List<u8>? {
+pub fn respond(catalog: Catalog, datagram: [u8]) -> List<u8>? {
   request = try query.parse(datagram)
-  reply.encode(request, reply_to(request))
+  reply.encode(request, reply_to(catalog, request))
 }
 
-fn reply_to(request: Query) -> Reply {
+fn reply_to(catalog: Catalog, request: Query) -> Reply {
   if not request.header.is_standard_query() { return Reply { status: :not_implemented } }
-  if request.question is none { return Reply { status: :format_error } }
-  Reply { status: :refused }
+  question = request.question else return Reply { status: :format_error }
+  if question.class != internet_class and question.class != any_class {
+    return Reply { status: :refused }
+  }
+
+  // These ask for a zone transfer, or for the obsolete groups of mail records.
+  if question.type_code is 251..=254 { return Reply { status: :not_implemented } }
+  lookup.answer(catalog, question.name, question.type_code)
 }

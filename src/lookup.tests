@@ -1,0 +1,38 @@
+import ./client { Response }
+import ./samples { ask, catalog_of, found, lan, no_data, no_such_name }
+
+test "each kind of record reaches the caller as it was written" {
+  (type_name, value) = each(
+    ("A", "10.0.0.1"),
+    ("AAAA", "fd00::1:2"),
+    ("NS", "ns.example."),
+    ("PTR", "host.example."),
+    ("MX", "10 mail.example."),
+    ("TXT", "Two strings"),
+    ("SRV", "1 2 5060 sip.example."),
+  )
+  expect ask(lan("@ 70000 {type_name} {value}"), "lan", type_name)
+    == found(["lan. 70000 {type_name} {value}"])
+}
+
+test "a query gets all the records of its type, or of every type for ANY" {
+  catalog = lan("www A 10.0.0.1\n TXT hi\n A 10.0.0.2")
+  addresses: List<Text> = ["www.lan. 60 A 10.0.0.1", "www.lan. 60 A 10.0.0.2"]
+  expect ask(catalog, "www.lan", "A") == found(addresses)
+  expect ask(catalog, "www.lan", "ANY") == found(addresses + ["www.lan. 60 TXT hi"])
+  expect ask(catalog, "lan", "SOA") == found(["lan. 60 SOA ns.lan. admin.lan. 1 2 3 4 5"])
+}
+
+test "a name that exists without the type is not reported as nonexistent" {
+  catalog = lan("a.b A 10.0.0.1")
+  expect ask(catalog, each("a.b.lan", "A.B.Lan", "b.lan", "lan"), "AAAA") == no_data()
+  expect ask(catalog, "b.lan", "ANY") == no_data()
+  expect ask(catalog, each("a.lan", "c.b.lan", "c.a.b.lan"), "A") == no_such_name()
+}
+
+test "the closest zone answers, and a name outside them all is refused" {
+  catalog = catalog_of([("lan", "x.lab A 10.0.0.1"), ("lab.lan", "x A 10.0.0.2")])
+  expect ask(catalog, "x.lab.lan", "A") == found(["x.lab.lan. 60 A 10.0.0.2"])
+  expect ask(catalog, each("example.org", "wlan", "lan.org", "."), "A")
+    == Response { status: "REFUSED" }
+}
