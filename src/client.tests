@@ -116,6 +116,16 @@ fn read_record(bytes: [u8], edit input: Cursor) -> Text {
 fn read_name(bytes: [u8], edit input: Cursor) -> Text {
   size = input.u8()
   if size == 0 { return "" }
+  if size >= 0xc0 {
+    // Reading from just the earlier bytes rules out a pointer that leads forward or in a circle.
+    offset = Int(size - 0xc0) * 256 + input.u8()
+    earlier = bytes[..input.position() - 2]
+    expect offset >= 12
+    var target = cursor.new(earlier)
+    _ = target.bytes(offset)
+    return read_name(earlier, edit target)
+  }
+
   expect size <= 63
-  "{input.bytes(size).utf8_lossy()}.{read_name(bytes, edit input)}"
+  "{input.bytes(size).utf8_lossy().lower_ascii()}.{read_name(bytes, edit input)}"
 }

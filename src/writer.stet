@@ -1,10 +1,12 @@
 // Writes the part of a reply that follows its header, within a limit on the reply's size.
-import ./name { Label }
+import ./name { Label, Name }
 import ./query { Question, header_size }
 import ./record { RecordSet, Value, internet_class }
 
-// The limit is never less than a header and the longest question.
+// There's room for a header and the longest question, and a pointer's 14 bits reach everywhere.
 pub type Limit = Int where 271 <= it <= 0x4000
+
+const pointer_tag: u16 = 0xc000
 
 // A set, with the name that it's sent under.
 pub data NamedSet { owner: [Label], set: read RecordSet }
@@ -13,11 +15,19 @@ pub type Writer {
   pub readonly limit: Limit,
   pub readonly body: List<u8> = [],
   pub readonly is_truncated: Bool = false,
+  offsets: Map<Name, u16> = Map(),  // where each name that can be pointed to is in the reply
 }
 
 pub fn Writer.new(limit: Limit, question: Question?) -> Writer {
   var writer = Writer { limit }
-  if question is some(asked) { writer.body.extend(asked.bytes) }
+  asked = question else return writer
+  var offset = header_size
+  for start, label in asked.name {
+    writer.remember(asked.name[start..], offset)
+    offset += 1 + label.size
+  }
+
+  writer.body.extend(asked.bytes)
   writer
 }
 
@@ -43,6 +53,7 @@ fn Writer.try_set(edit self, named: NamedSet) -> Bool {
   for value in named.set.values {
     if not @try_record(named, value) {
       @body.truncate(start)
+      @offsets.retain((_, offset) => offset < header_size + start)
       return false
     }
   }
@@ -80,7 +91,10 @@ fn Writer.put_value(edit self, value: Value) {
     }
     :srv(priority, weight, port, host) => {
       for number in [priority, weight, port] { @body.put_be16(number) }
-      @put_name(host)
+
+      // This name mustn't be compressed (RFC 2782).
+      for label in host { @put_string(label) }
+      @body.push(0)
     }
     :txt(strings) => for string in strings { @put_string(string) }
     :soa(soa) => {
@@ -92,9 +106,20 @@ fn Writer.put_value(edit self, value: Value) {
   }
 }
 
+// Writes labels until the rest of the name is already in the reply, and then points to that.
 fn Writer.put_name(edit self, name: [Label]) {
-  for label in name { @put_string(label) }
+  for start, label in name {
+    if @offsets.get(name[start..]) is some(offset) { return @body.put_be16(pointer_tag | offset) }
+    @remember(name[start..], header_size + @body.size)
+    @put_string(label)
+  }
+
   @body.push(0)
+}
+
+// A name that's past the limit is about to be removed, so nothing needs to point to it.
+fn Writer.remember(edit self, name: [Label], offset: Size) {
+  if offset < @limit { @offsets[name] = u16(offset) }
 }
 
 fn Writer.put_string(edit self, bytes: [u8]) {
