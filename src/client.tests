@@ -44,6 +44,14 @@ pub fn query(name: Str, type_name: Str) -> List<u8> {
   message(0, [1, 0, 0, 0], question(name, type_name))
 }
 
+pub fn opt(size: u16, version: u8 = 0, flags: u8 = 0) -> List<u8> {
+  concat([[0, 0, 41], size.be_bytes(), [0, version, flags, 0, 0, 0]])
+}
+
+pub fn edns_query(name: Str, type_name: Str, size: u16) -> List<u8> {
+  message(0, [1, 0, 0, 1], question(name, type_name) + opt(size))
+}
+
 const status_names: Map<Int, Text> = Map.of_pairs([
   (0, "NOERROR"),
   (1, "FORMERR"),
@@ -51,9 +59,10 @@ const status_names: Map<Int, Text> = Map.of_pairs([
   (3, "NXDOMAIN"),
   (4, "NOTIMP"),
   (5, "REFUSED"),
+  (16, "BADVERS"),
 ])
 
-// `status` has the flags too, as in "NOERROR aa tc". Each record is written as in a zone file.
+// `status` has the flags too, as in "NOERROR aa tc edns". Each record is written as in a zone file.
 pub data Response {
   status: Text,
   answers: List<Text> = [],
@@ -73,14 +82,24 @@ pub fn decode(bytes: [u8]) -> Response {
     _ = input.be32()
   }
 
-  var response = Response { status: status_names[Int(flags & 0xf)] }
+  var response = Response { status: "" }, high_code: Int? = none
   for _ in 0..counts[1] { response.answers.push(read_record(bytes, edit input)) }
   for _ in 0..counts[2] { response.authority.push(read_record(bytes, edit input)) }
-  for _ in 0..counts[3] { response.additional.push(read_record(bytes, edit input)) }
+  for _ in 0..counts[3] {
+    if input.rest.starts_with([0, 0, 41]) {
+      expect high_code is none
+      high_code = input.bytes(11)[5]
+    } else {
+      response.additional.push(read_record(bytes, edit input))
+    }
+  }
+
   expect input.is_at_end()
 
+  response.status = status_names[(high_code else 0) * 16 + (flags & 0xf)]
   if flags & 0x400 != 0 { response.status += " aa" }
   if flags & 0x200 != 0 { response.status += " tc" }
+  if high_code is not none { response.status += " edns" }
   response
 }
 

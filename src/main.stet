@@ -8,10 +8,9 @@ import serving
 import system
 import tasks
 import ./catalog { Catalog }
+import ./reply
 import ./responder
 import ./zone_file
-
-const max_query_size = 4096  // A longer datagram is dropped.
 
 data Options {
   listen: net.Address,   // where queries arrive
@@ -46,7 +45,9 @@ fn load_zones(files: [cli.File]) -> Catalog fails BadZone {
 
 fn next_datagram(socket: net.Socket) -> tasks.Next<Datagram> {
   var bytes = List<u8>()
-  match Udp.receive(socket, edit bytes, max_query_size) {
+
+  // A longer datagram is dropped.
+  match Udp.receive(socket, edit bytes, reply.max_size) {
     :ok(_, sender) => :ok(Datagram { sender, bytes })
     :refused | :timed_out => :not_yet
     :closed | :canceled | :malformed => :done

@@ -3,6 +3,7 @@ import cursor { Cursor }
 import ./name { Label, Name, max_name_size }
 
 pub const header_size = 12
+pub const opt_type: u16 = 41
 
 const response_flag: u16 = 0x8000
 
@@ -13,8 +14,11 @@ pub data Header { id: u16, flags: u16 }
 pub data Question { name: Name, type_code: u16, class: u16, bytes: QuestionBytes }
 pub type QuestionBytes = List<u8> where it.size <= max_name_size + 4
 
+// What a caller says about itself in an OPT record (RFC 6891). Its options are ignored.
+pub data Edns { max_size: u16, version: u8, flags: u16 }
+
 // `question` is none unless the message is well formed and has exactly one.
-pub data Query { header: Header, question: Question? = none }
+pub data Query { header: Header, question: Question? = none, edns: Edns? = none }
 
 data Malformed {}
 
@@ -26,20 +30,32 @@ pub fn parse(datagram: [u8]) -> Query? {
   if datagram.size < header_size { return none }
   header = Header { id: try datagram.be16(0), flags: try datagram.be16(2) }
   if header.flags & response_flag != 0 { return none }
-  read_sections(header, datagram[4..]) catch _ { Query { header } }
+
+  var edns: Edns? = none
+  question: Question? = read_sections(datagram[4..], edit edns) catch _ { none }
+  Query { header, question, edns }
 }
 
-// `bytes` begins with the header's four counts.
-fn read_sections(header: Header, bytes: [u8]) -> Query {
+// `bytes` begins with the header's four counts. `edns` keeps what was read even if this fails, so
+// that the error's reply doesn't look like one from a server without EDNS.
+fn read_sections(bytes: [u8], edit edns: Edns?) -> Question {
   var input = cursor.new(bytes)
   question_count = input.be16()
-  record_count = Int(input.be16()) + input.be16() + input.be16()
-  if question_count != 1 { fail Malformed {} }
+  other_count = Int(input.be16()) + input.be16()
+  additional_count = input.be16()
+  if question_count > 1 { fail Malformed {} }
 
-  question = read_question(edit input)
-  for _ in 0..record_count { skip_record(edit input) }
+  question: Question? = if question_count == 1 { read_question(edit input) } else { none }
+  for index in 0..other_count + additional_count {
+    is_at_root = input.rest.starts_with([0])
+    found = read_record(edit input) else continue
+    is_repeated = edns is not none
+    edns = found
+    if is_repeated or not is_at_root or index < other_count { fail Malformed {} }
+  }
+
   if not input.is_at_end() { fail Malformed {} }
-  Query { header, question }
+  question else fail Malformed {}
 }
 
 // The name can't be compressed, since there's no earlier one for it to point to.
@@ -58,10 +74,16 @@ fn read_question(edit input: Cursor) -> Question {
   Question { name, type_code, class, bytes }
 }
 
-fn skip_record(edit input: Cursor) {
+// Returns none for any record but an OPT, which has its fields in place of a class and a TTL.
+fn read_record(edit input: Cursor) -> Edns? {
   skip_name(edit input)
-  _ = input.bytes(8)  // its type, class and TTL
-  _ = input.bytes(input.be16())
+  type_code = input.be16()
+  max_size = input.be16()
+  _extended_status = input.u8()
+  version = input.u8()
+  flags = input.be16()
+  _value = input.bytes(input.be16())
+  if type_code == opt_type { Edns { max_size, version, flags } } else { none }
 }
 
 // A compression pointer ends a name, and is never followed.

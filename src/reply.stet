@@ -1,5 +1,5 @@
 // What a reply says, and how it's written as a datagram.
-import ./query { Query }
+import ./query { Edns, Query, opt_type }
 import ./writer { NamedSet, Writer }
 
 pub table Status  | code: u16 {
@@ -8,6 +8,7 @@ pub table Status  | code: u16 {
   no_such_name    | 3
   not_implemented | 4
   refused         | 5
+  bad_version     | 16
 }
 
 pub data Reply {
@@ -17,21 +18,32 @@ pub data Reply {
   authority: List<NamedSet> = [],
 }
 
-const plain_size = 512  // Every caller accepts this much.
+const plain_size = 512     // Every caller accepts this much.
+pub const max_size = 4096  // of a query or a reply, as is announced to callers
+const opt_size = 11
 
 const response_flag: u16 = 0x8000
 const authoritative_flag: u16 = 0x0400
 const truncated_flag: u16 = 0x0200
+const dnssec_ok_flag: u16 = 0x8000
 
 // A reply repeats the query's opcode, and its "recursion desired" and "checking disabled" flags.
 const repeated_flags: u16 = 0x7910
 
+// A size under 512 counts as 512 (RFC 6891, section 6.2.5).
+fn size_limit(query: Query) -> Int {
+  edns = query.edns else return plain_size
+  Int(edns.max_size).clamp(plain_size, max_size)
+}
+
 pub fn encode(query: Query, reply: Reply) -> List<u8> {
-  var writer = Writer.new(plain_size, query.question)
+  // The OPT record comes last, and even a truncated reply has it.
+  opt_count = if query.edns is none { 0 } else { 1 }
+  var writer = Writer.new(size_limit(query) - opt_count * opt_size, query.question)
   answer_count = writer.add_required(reply.answers)
   authority_count = writer.add_required(reply.authority)
 
-  var flags = response_flag | (query.header.flags & repeated_flags) | reply.status.code
+  var flags = response_flag | (query.header.flags & repeated_flags) | (reply.status.code & 0xf)
   if reply.is_authoritative { flags |= authoritative_flag }
   if writer.is_truncated { flags |= truncated_flag }
 
@@ -41,7 +53,18 @@ pub fn encode(query: Query, reply: Reply) -> List<u8> {
   bytes.put_be16(if query.question is none { 0 } else { 1 })
   bytes.put_be16(u16(answer_count))
   bytes.put_be16(u16(authority_count))
-  bytes.put_be16(0)
+  bytes.put_be16(u16(opt_count))
   bytes.extend(writer.body)
+  if query.edns is some(edns) { put_opt(edit bytes, edns, reply.status) }
   bytes
+}
+
+fn put_opt(edit bytes: List<u8>, edns: Edns, status: Status) {
+  bytes.push(0)  // Its name is the root.
+  bytes.put_be16(opt_type)
+  bytes.put_be16(max_size)
+  bytes.push(u8(status.code >> 4))             // The header only has room for the low four bits.
+  bytes.push(0)                                // the version
+  bytes.put_be16(edns.flags & dnssec_ok_flag)  // RFC 3225 has this flag repeated.
+  bytes.put_be16(0)                            // There are no options.
 }

@@ -14,6 +14,7 @@ pub fn respond(catalog: Catalog, datagram: [u8]) -> List<u8>? {
 }
 
 fn reply_to(catalog: Catalog, request: Query) -> Reply {
+  if request.edns is some(edns) and edns.version > 0 { return Reply { status: :bad_version } }
   if not request.header.is_standard_query() { return Reply { status: :not_implemented } }
   question = request.question else return Reply { status: :format_error }
   if question.class != internet_class and question.class != any_class {

@@ -1,4 +1,4 @@
-import ./client { message, question }
+import ./client { message, opt, question }
 import ./samples { ask, lan, send }
 
 fn reply_for(datagram: [u8]) -> List<u8>? { respond(lan(""), datagram) }
@@ -57,4 +57,40 @@ test "only the Internet class is served" {
   (class, status) = each((1, "NOERROR aa"), (255, "NOERROR aa"), (3, "REFUSED"))
   asked = message(0, [1, 0, 0, 0], question("lan", "SOA", u16(class)))
   expect client.decode(send(lan(""), asked)).status == status
+}
+
+test "an OPT record is answered with our own size, and none of the caller's options" {
+  asked = question("example.org", "A")
+  with_cookie = opt(1232, flags: 0xff)[..9] + [0, 12, 0, 10, 0, 8, 1, 2, 3, 4, 5, 6, 7, 8]
+  expect reply_for(message(0, [1, 0, 0, 1], asked + with_cookie))
+    == message(0x8005, [1, 0, 0, 1], asked + opt(4096, flags: 0x80))
+}
+
+test "a later version of EDNS is refused" {
+  asked = message(0, [1, 0, 0, 1], question("lan", "SOA") + opt(512, version: 1))
+  expect client.decode(send(lan(""), asked)) == client.Response { status: "BADVERS edns" }
+}
+
+test "a caller with EDNS gets an OPT record with its format error" {
+  asked = question("lan", "SOA")
+  datagram = each(
+    message(0, [1, 0, 0, 2], asked + opt(512) + opt(512)),
+    message(0, [1, 0, 0, 1], asked + [1, 'x'] + opt(512)),
+    message(0, [1, 1, 0, 0], asked + opt(512)),
+    message(0, [0, 0, 0, 1], opt(512)),
+  )
+  expect reply_for(datagram) == message(0x8001, [0, 0, 0, 1], opt(4096))
+}
+
+test "a reply can fill the size that the caller gives, from 512 to 4096, but not exceed it" {
+  (stated, limit) =
+    each((0, 512), (512, 512), (513, 513), (1232, 1232), (4096, 4096), (65_535, 4096))
+  asked = client.edns_query("lan", "TXT", u16(stated))
+
+  // The reply is the query and one record, which has 12 bytes and then its empty strings.
+  filling = `@ TXT ` + `"" `.repeat(limit - asked.size - 12)
+  full = send(lan(filling), asked)
+  expect full.size == limit and client.decode(full).status == "NOERROR aa edns"
+  expect client.decode(send(lan(filling + `""`), asked))
+    == client.Response { status: "NOERROR aa tc edns" }
 }
