@@ -12,7 +12,7 @@ pub fn answer(catalog: Catalog, name: [Label], type_code: u16) -> Reply {
   zone = catalog.zone_for(name) else return Reply { status: :refused }
   var reply = Reply { status: :no_error, is_authoritative: true }
   match zone.search(name) {
-    :exact(sets) => {
+    :exact(sets) | :wildcard(sets) => {
       reply.answers = sets_of_type(name, sets, type_code)
       if reply.answers.is_empty() { reply.authority.push(negative_soa(zone)) }
     }

@@ -36,3 +36,25 @@ test "the closest zone answers, and a name outside them all is refused" {
   expect ask(catalog, each("example.org", "wlan", "lan.org", "."), "A")
     == Response { status: "REFUSED" }
 }
+
+test "a wildcard answers for missing names at any depth, under the name that was asked for" {
+  catalog = lan("* A 10.0.0.9")
+  name = each("x.lan", "x.y.lan", "*.lan", "*.y.lan")
+  expect ask(catalog, name, "A") == found(["{name}. 60 A 10.0.0.9"])
+  expect ask(catalog, name, "TXT") == no_data()
+}
+
+test "a wildcard doesn't override a name that exists, or reach below one" {
+  catalog = lan("* A 10.0.0.9\nnote TXT hi\nhost.floor A 10.0.0.1")
+  expect ask(catalog, each("note.lan", "floor.lan", "lan"), "A") == no_data()
+  expect ask(catalog, each("x.note.lan", "x.floor.lan", "x.*.lan"), "A") == no_such_name()
+}
+
+test "a star is a wildcard only as a whole first label" {
+  catalog = lan("a*.one A 10.0.0.1\nsub.*.two A 10.0.0.2")
+  expect ask(catalog, "ab.one.lan", "A") == no_such_name()
+  expect ask(catalog, "sub.*.two.lan", "A") == found(["sub.*.two.lan. 60 A 10.0.0.2"])
+
+  // The name *.two exists, so it's a wildcard that has no records.
+  expect ask(catalog, "sub.x.two.lan", "A") == no_data()
+}

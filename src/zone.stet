@@ -2,6 +2,8 @@
 import ./name { Label, Name, is_within }
 import ./record { Record, RecordSet, Seconds, Soa }
 
+const wildcard_label: Label = ['*']
+
 pub type Zone {
   pub readonly apex: Name,
 
@@ -19,7 +21,7 @@ pub table Conflict | message: Str {
   beside_alias     | "a name with a CNAME record can't have any other"
 }
 
-pub type Search = exact([RecordSet]) | missing
+pub type Search = exact([RecordSet]) | wildcard([RecordSet]) | missing
 
 pub fn Zone.new(apex: Name, ttl: Seconds, soa: Soa) -> Zone {
   set = RecordSet { kind: :soa, ttl, values: [:soa(Box.of(soa))] }
@@ -66,7 +68,17 @@ fn Zone.conflict(self, record: Record) -> Conflict? {
 
 // `name` has to be within the zone.
 pub fn Zone.search(self, name: [Label]) -> Search {
-  from self
+  from self, name
 
-  if @nodes.get(name) is some(sets) { :exact(sets) } else { :missing }
+  if @nodes.get(name) is some(sets) { return :exact(sets) }
+  if @wildcard_for(name) is some(sets) { :wildcard(sets) } else { :missing }
+}
+
+// Only the wildcard directly below the closest ancestor that exists can apply (RFC 4592).
+fn Zone.wildcard_for(self, name: [Label]) -> [RecordSet]? {
+  for start in 1..name.size + 1 {
+    if @nodes.has(name[start..]) { return try @nodes.get([wildcard_label] + name[start..]) }
+  }
+
+  none
 }
