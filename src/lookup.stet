@@ -2,27 +2,44 @@
 import ./catalog { Catalog }
 import ./name { Label }
 import ./record { RecordSet }
-import ./reply { Reply }
+import ./reply { Reply, max_size }
 import ./writer { NamedSet }
 import ./zone { Zone }
 
 const any_type: u16 = 255
 
+// A record takes 12 bytes at least, so a reply with this many aliases is sure to be truncated, and
+// following more couldn't change it.
+const max_aliases = max_size / 12
+
 pub fn answer(catalog: Catalog, name: [Label], type_code: u16) -> Reply {
-  zone = catalog.zone_for(name) else return Reply { status: :refused }
-  var reply = Reply { status: :no_error, is_authoritative: true }
-  match zone.search(name) {
-    :exact(sets) | :wildcard(sets) => {
-      reply.answers = sets_of_type(name, sets, type_code)
-      if reply.answers.is_empty() { reply.authority.push(negative_soa(zone)) }
-    }
-    :missing => {
-      reply.status = :no_such_name
-      reply.authority.push(negative_soa(zone))
+  if catalog.zone_for(name) is none { return Reply { status: :refused } }
+
+  var reply = Reply { status: :no_error, is_authoritative: true }, current = name
+  for _ in 0..max_aliases {
+    // The caller has to follow an alias that leads out of our zones.
+    zone = catalog.zone_for(current) else break
+    match zone.search(current) {
+      :exact(sets) | :wildcard(sets) => {
+        wanted = sets_of_type(current, sets, type_code)
+        if not wanted.is_empty() { return Reply { ..reply, answers: reply.answers + wanted } }
+        target = alias_target(sets) else return Reply { ..reply, authority: [negative_soa(zone)] }
+
+        reply.answers.push(NamedSet { owner: current, set: sets[0] })
+        is_loop = reply.answers.any(alias => alias.owner == target)
+        if is_loop { return Reply { ..reply, status: :server_failure } }
+        current = target
+      }
+      :missing => return Reply { ..reply, status: :no_such_name, authority: [negative_soa(zone)] }
     }
   }
 
   reply
+}
+
+// An alias is always its name's only record.
+fn alias_target(sets: [RecordSet]) -> [Label]? {
+  if (try sets.first()).values.first() is some(:cname(target)) { target } else { none }
 }
 
 fn sets_of_type(owner: [Label], sets: [RecordSet], type_code: u16) -> List<NamedSet> {

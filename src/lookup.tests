@@ -58,3 +58,49 @@ test "a star is a wildcard only as a whole first label" {
   // The name *.two exists, so it's a wildcard that has no records.
   expect ask(catalog, "sub.x.two.lan", "A") == no_data()
 }
+
+test "aliases are followed, through wildcards and into other zones" {
+  catalog =
+    catalog_of([("lan", "www CNAME x.any\n*.any CNAME host.lab."), ("lab", "host A 10.0.0.1")])
+  expect ask(catalog, "www.lan", "A") == found([
+    "www.lan. 60 CNAME x.any.lan.",
+    "x.any.lan. 60 CNAME host.lab.",
+    "host.lab. 60 A 10.0.0.1",
+  ])
+}
+
+test "an alias isn't followed if it's what was asked for, or leads out of our zones" {
+  catalog = lan("www CNAME out\nout CNAME example.org.")
+  expect ask(catalog, "www.lan", each("CNAME", "ANY")) == found(["www.lan. 60 CNAME out.lan."])
+  expect ask(catalog, "out.lan", "A") == found(["out.lan. 60 CNAME example.org."])
+}
+
+test "a negative answer after an alias is about its target, and has the SOA of the target's zone" {
+  catalog = catalog_of([("lab", "a CNAME host.lan.\nb CNAME gone.lan."), ("lan", "host TXT hi")])
+  expect ask(catalog, "a.lab", "A")
+    == Response { ..no_data(), answers: ["a.lab. 60 CNAME host.lan."] }
+  expect ask(catalog, "b.lab", "A")
+    == Response { ..no_such_name(), answers: ["b.lab. 60 CNAME gone.lan."] }
+}
+
+test "an alias to a missing name isn't reported as nonexistent when it doesn't fit" {
+  alias = "{"a".repeat(60)}.".repeat(4) + "lan"
+  target = "{"b".repeat(60)}.".repeat(4) + "lan"
+  expect ask(lan("{alias}. CNAME {target}."), alias, "A") == Response { status: "NOERROR aa tc" }
+}
+
+test "a loop of aliases is a server failure, which shows each once" {
+  expect ask(lan("a CNAME b\n* CNAME c\nc CNAME b"), "a.lan", "A") == Response {
+    status: "SERVFAIL aa",
+    answers: ["a.lan. 60 CNAME b.lan.", "b.lan. 60 CNAME c.lan.", "c.lan. 60 CNAME b.lan."],
+  }
+}
+
+test "a long chain of aliases is followed to its end, or else truncated" {
+  chain = List.filled_by(400, i => "n{i} CNAME n{i + 1}\n").join("")
+  catalog = lan(chain + "n400 A 10.0.0.1")
+  short = client.decode(samples.send(catalog, client.edns_query("n200.lan", "A", 4096)))
+  expect short.status == "NOERROR aa edns" and short.answers.last() == "n400.lan. 60 A 10.0.0.1"
+  long = client.decode(samples.send(catalog, client.edns_query("n0.lan", "A", 4096)))
+  expect long.status == "NOERROR aa tc edns"
+}

@@ -5,6 +5,7 @@ import ./writer { NamedSet, Writer }
 pub table Status  | code: u16 {
   no_error        | 0
   format_error    | 1
+  server_failure  | 2
   no_such_name    | 3
   not_implemented | 4
   refused         | 5
@@ -41,9 +42,18 @@ pub fn encode(query: Query, reply: Reply) -> List<u8> {
   opt_count = if query.edns is none { 0 } else { 1 }
   var writer = Writer.new(size_limit(query) - opt_count * opt_size, query.question)
   answer_count = writer.add_required(reply.answers)
+
+  // After aliases, "no such name" is about the last one's target. If any were left out, it would
+  // seem to be about an alias, which does exist.
+  status = if writer.is_truncated and reply.status == :no_such_name {
+    Status.no_error
+  } else {
+    reply.status
+  }
+
   authority_count = writer.add_required(reply.authority)
 
-  var flags = response_flag | (query.header.flags & repeated_flags) | (reply.status.code & 0xf)
+  var flags = response_flag | (query.header.flags & repeated_flags) | (status.code & 0xf)
   if reply.is_authoritative { flags |= authoritative_flag }
   if writer.is_truncated { flags |= truncated_flag }
 
@@ -55,7 +65,7 @@ pub fn encode(query: Query, reply: Reply) -> List<u8> {
   bytes.put_be16(u16(authority_count))
   bytes.put_be16(u16(opt_count))
   bytes.extend(writer.body)
-  if query.edns is some(edns) { put_opt(edit bytes, edns, reply.status) }
+  if query.edns is some(edns) { put_opt(edit bytes, edns, status) }
   bytes
 }
 
