@@ -1,10 +1,10 @@
 // Finds the records that answer a question (RFC 1034, section 4.3.2).
 import ./catalog { Catalog }
-import ./name { Label }
-import ./record { RecordSet }
+import ./name { Label, is_within }
+import ./record { Kind, RecordSet }
 import ./reply { Reply, max_size }
 import ./writer { NamedSet }
-import ./zone { Zone }
+import ./zone { Delegation, Zone }
 
 const any_type: u16 = 255
 
@@ -30,11 +30,42 @@ pub fn answer(catalog: Catalog, name: [Label], type_code: u16) -> Reply {
         if is_loop { return Reply { ..reply, status: :server_failure } }
         current = target
       }
+      :delegated(delegation) => return referral(catalog, reply.answers, delegation)
       :missing => return Reply { ..reply, status: :no_such_name, authority: [negative_soa(zone)] }
     }
   }
 
   reply
+}
+
+// The authoritative flag is about the name that was asked for, which is ours only if it's an alias.
+fn referral(catalog: Catalog, take aliases: List<NamedSet>, delegation: Delegation) -> Reply {
+  var reply = Reply {
+    status: :no_error,
+    is_authoritative: not aliases.is_empty(),
+    answers: aliases,
+    authority: [NamedSet { owner: delegation.domain, set: delegation.servers }],
+  }
+
+  // A caller has no other way to find a server that's inside the subdomain (RFC 9471).
+  for value in delegation.servers.values {
+    if value is :ns(host) and is_within(host, delegation.domain) {
+      reply.glue += addresses_of(catalog, host)
+    }
+  }
+
+  reply
+}
+
+fn addresses_of(catalog: Catalog, host: [Label]) -> List<NamedSet> {
+  zone = catalog.zone_for(host) else return []
+  sets = match zone.search(host) {
+    :exact(own) | :wildcard(own) => own
+    :delegated(_) => zone.glue(host)
+    :missing => return []
+  }
+
+  sets_of_type(host, sets, Kind.a.code) + sets_of_type(host, sets, Kind.aaaa.code)
 }
 
 // An alias is always its name's only record.

@@ -104,3 +104,43 @@ test "a long chain of aliases is followed to its end, or else truncated" {
   long = client.decode(samples.send(catalog, client.edns_query("n0.lan", "A", 4096)))
   expect long.status == "NOERROR aa tc edns"
 }
+
+const delegating = """
+  @ NS ns
+  * A 10.0.0.9
+  lab NS ns.lab
+  lab NS ns.example.
+  lab TXT hidden
+  ns.lab A 10.0.1.1
+  ns.lab AAAA fd00::1
+  *.lab A 10.0.1.9
+  deep.lab NS ns.deep.lab
+  www CNAME www.lab
+  """
+
+fn lab_referral() -> Response {
+  Response {
+    status: "NOERROR",
+    authority: ["lab.lan. 60 NS ns.lab.lan.", "lab.lan. 60 NS ns.example."],
+    additional: ["ns.lab.lan. 60 A 10.0.1.1", "ns.lab.lan. 60 AAAA fd00::1"],
+  }
+}
+
+test "every query at or below a delegation is referred onward, whatever records are there" {
+  name = each("lab.lan", "ns.lab.lan", "x.lab.lan", "x.deep.lab.lan")
+  expect ask(lan(delegating), name, each("A", "NS", "TXT", "ANY")) == lab_referral()
+}
+
+test "an alias into a delegated subdomain comes with the referral" {
+  expect ask(lan(delegating), "www.lan", "A") == Response {
+    ..lab_referral(),
+    status: "NOERROR aa",
+    answers: ["www.lan. 60 CNAME www.lab.lan."],
+  }
+}
+
+test "a referral is truncated if the addresses that it needs don't fit" {
+  glue = List.filled_by(31, i => "ns.lab A 10.0.1.{i}\n").join("")
+  expect ask(lan(glue + "lab NS ns.lab"), "lab.lan", "A")
+    == Response { status: "NOERROR tc", authority: ["lab.lan. 60 NS ns.lab.lan."] }
+}

@@ -17,6 +17,7 @@ pub data Reply {
   is_authoritative: Bool = false,
   answers: List<NamedSet> = [],
   authority: List<NamedSet> = [],
+  glue: List<NamedSet> = [],  // addresses that a referral is useless without
 }
 
 const plain_size = 512     // Every caller accepts this much.
@@ -52,6 +53,7 @@ pub fn encode(query: Query, reply: Reply) -> List<u8> {
   }
 
   authority_count = writer.add_required(reply.authority)
+  glue_count = writer.add_required(reply.glue)
 
   var flags = response_flag | (query.header.flags & repeated_flags) | (status.code & 0xf)
   if reply.is_authoritative { flags |= authoritative_flag }
@@ -63,7 +65,7 @@ pub fn encode(query: Query, reply: Reply) -> List<u8> {
   bytes.put_be16(if query.question is none { 0 } else { 1 })
   bytes.put_be16(u16(answer_count))
   bytes.put_be16(u16(authority_count))
-  bytes.put_be16(u16(opt_count))
+  bytes.put_be16(u16(glue_count + opt_count))
   bytes.extend(writer.body)
   if query.edns is some(edns) { put_opt(edit bytes, edns, status) }
   bytes

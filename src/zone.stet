@@ -19,9 +19,13 @@ pub table Conflict | message: Str {
   outside_zone     | "the name is outside the zone"
   second_soa       | "a zone has only one SOA record"
   beside_alias     | "a name with a CNAME record can't have any other"
+  wildcard_ns      | "a wildcard can't be delegated"
 }
 
-pub type Search = exact([RecordSet]) | wildcard([RecordSet]) | missing
+// A subdomain that other servers answer for, with the NS records that name them.
+pub data Delegation { domain: [Label], servers: read RecordSet }
+
+pub type Search = exact([RecordSet]) | wildcard([RecordSet]) | delegated(Delegation) | missing
 
 pub fn Zone.new(apex: Name, ttl: Seconds, soa: Soa) -> Zone {
   set = RecordSet { kind: :soa, ttl, values: [:soa(Box.of(soa))] }
@@ -57,6 +61,7 @@ pub fn Zone.add(edit self, record: Record) fails Conflict {
 fn Zone.conflict(self, record: Record) -> Conflict? {
   if not is_within(record.owner, @apex) { return :outside_zone }
   if record.value is :soa(_) { return :second_soa }
+  if record.value is :ns(_) and record.owner.first() == wildcard_label { return :wildcard_ns }
 
   for set in try @nodes.get(record.owner) {
     involves_alias = set.kind == :cname or record.value is :cname(_)
@@ -68,10 +73,20 @@ fn Zone.conflict(self, record: Record) -> Conflict? {
 
 // `name` has to be within the zone.
 pub fn Zone.search(self, name: [Label]) -> Search {
-  from self, name
-
+  if @delegation_for(name) is some(delegation) { return :delegated(delegation) }
   if @nodes.get(name) is some(sets) { return :exact(sets) }
   if @wildcard_for(name) is some(sets) { :wildcard(sets) } else { :missing }
+}
+
+// The delegation that's nearest to the apex hides everything at or below it, including others.
+fn Zone.delegation_for(self, name: [Label]) -> Delegation? {
+  for start in reverse 0..name.size - @apex.size {
+    domain = name[start..]
+    servers = @nodes.get(domain)?.first_where(set => set.kind == :ns) else continue
+    return Delegation { domain, servers }
+  }
+
+  none
 }
 
 // Only the wildcard directly below the closest ancestor that exists can apply (RFC 4592).
@@ -81,4 +96,11 @@ fn Zone.wildcard_for(self, name: [Label]) -> [RecordSet]? {
   }
 
   none
+}
+
+// A name's sets even if a delegation hides them, for the addresses that go with a referral.
+pub fn Zone.glue(self, name: [Label]) -> [RecordSet] {
+  from self
+
+  @nodes.get(name) else []
 }

@@ -57,4 +57,5 @@ test complaint {
   head + "@ CNAME www"              => "3: a name with a CNAME record can't have any other"
   head + "www CNAME a\nwww TXT a"   => "4: a name with a CNAME record can't have any other"
   head + "www CNAME a\nwww CNAME b" => "4: a name with a CNAME record can't have any other"
+  head + "*.a NS ns"                => "3: a wildcard can't be delegated"
 }
