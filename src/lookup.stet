@@ -6,6 +6,7 @@ import ./reply { Reply, max_size }
 import ./writer { NamedSet }
 import ./zone { Delegation, Zone }
 
+const ds_type: u16 = 43
 const any_type: u16 = 255
 
 // A record takes 12 bytes at least, so a reply with this many aliases is sure to be truncated, and
@@ -18,7 +19,7 @@ pub fn answer(catalog: Catalog, name: [Label], type_code: u16) -> Reply {
   var reply = Reply { status: :no_error, is_authoritative: true }, current = name
   for _ in 0..max_aliases {
     // The caller has to follow an alias that leads out of our zones.
-    zone = catalog.zone_for(current) else break
+    zone = responsible_zone(catalog, current, type_code) else break
     match zone.search(current) {
       :exact(sets) | :wildcard(sets) => {
         wanted = sets_of_type(current, sets, type_code)
@@ -30,12 +31,25 @@ pub fn answer(catalog: Catalog, name: [Label], type_code: u16) -> Reply {
         if is_loop { return Reply { ..reply, status: :server_failure } }
         current = target
       }
+      :delegated(delegation) if type_code == ds_type and delegation.domain == current => {
+        return Reply { ..reply, authority: [negative_soa(zone)] }
+      }
       :delegated(delegation) => return referral(catalog, reply.answers, delegation)
       :missing => return Reply { ..reply, status: :no_such_name, authority: [negative_soa(zone)] }
     }
   }
 
   reply
+}
+
+// A validating resolver asks for a subdomain's DS records to learn whether it's signed. Our zones
+// have none, but it's for the parent to say so (RFC 4035, section 3.1.4.1).
+fn responsible_zone(catalog: Catalog, name: [Label], type_code: u16) -> read Zone? {
+  if type_code == ds_type and name.size > 0 and catalog.zone_for(name[1..]) is some(parent) {
+    return parent
+  }
+
+  catalog.zone_for(name)
 }
 
 // The authoritative flag is about the name that was asked for, which is ours only if it's an alias.

@@ -144,3 +144,21 @@ test "a referral is truncated if the addresses that it needs don't fit" {
   expect ask(lan(glue + "lab NS ns.lab"), "lab.lan", "A")
     == Response { status: "NOERROR tc", authority: ["lab.lan. 60 NS ns.lab.lan."] }
 }
+
+test "the names that lead down to an inner zone exist, whichever zone was loaded first" {
+  var zones = [("lan", "* A 10.0.0.9"), ("lab.east.lan", "")]
+  if each(false, true) { zones.reverse() }
+  expect ask(catalog_of(zones), "east.lan", "A") == no_data()
+}
+
+test "a delegated subdomain that we serve too is answered from its own zone" {
+  catalog = catalog_of([("lan", delegating), ("lab.lan", "www A 10.0.1.2")])
+  expect ask(catalog, "www.lan", "A")
+    == found(["www.lan. 60 CNAME www.lab.lan.", "www.lab.lan. 60 A 10.0.1.2"])
+}
+
+test "the parent says that a subdomain has no DS records" {
+  catalog = catalog_of([("lan", delegating), ("own.lan", "")])
+  expect ask(catalog, each("lab.lan", "own.lan", "lan"), "DS") == no_data()
+  expect ask(catalog, "deep.lab.lan", "DS") == lab_referral()
+}

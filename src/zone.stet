@@ -37,7 +37,7 @@ pub fn Zone.new(apex: Name, ttl: Seconds, soa: Soa) -> Zone {
 }
 
 // Makes a name exist, along with its ancestors.
-fn Zone.add_name(edit self, name: [Label]) {
+pub fn Zone.add_name(edit self, name: [Label]) {
   for start in reverse 0..name.size + 1 {
     if not @nodes.has(name[start..]) { @nodes[name[start..]] = [] }
   }
