@@ -1,6 +1,6 @@
 // Finds the records that answer a question (RFC 1034, section 4.3.2).
 import ./catalog { Catalog }
-import ./name { Label, is_within }
+import ./name { Label, Name, is_within }
 import ./record { Kind, RecordSet }
 import ./reply { Reply, max_size }
 import ./writer { NamedSet }
@@ -9,21 +9,25 @@ import ./zone { Delegation, Zone }
 const ds_type: u16 = 43
 const any_type: u16 = 255
 
-// A record takes 12 bytes at least, so a reply with this many aliases is sure to be truncated, and
-// following more couldn't change it.
-const max_aliases = max_size / 12
+// A record takes 12 bytes at least, so a reply with this many is sure to be truncated, and looking
+// for more couldn't change it.
+const max_records = max_size / 12
 
 pub fn answer(catalog: Catalog, name: [Label], type_code: u16) -> Reply {
   if catalog.zone_for(name) is none { return Reply { status: :refused } }
 
   var reply = Reply { status: :no_error, is_authoritative: true }, current = name
-  for _ in 0..max_aliases {
+  for _ in 0..max_records {
     // The caller has to follow an alias that leads out of our zones.
     zone = responsible_zone(catalog, current, type_code) else break
     match zone.search(current) {
       :exact(sets) | :wildcard(sets) => {
         wanted = sets_of_type(current, sets, type_code)
-        if not wanted.is_empty() { return Reply { ..reply, answers: reply.answers + wanted } }
+        if not wanted.is_empty() {
+          extras = helpful_addresses(catalog, wanted)
+          return Reply { ..reply, answers: reply.answers + wanted, extras }
+        }
+
         target = alias_target(sets) else return Reply { ..reply, authority: [negative_soa(zone)] }
 
         reply.answers.push(NamedSet { owner: current, set: sets[0] })
@@ -62,21 +66,43 @@ fn referral(catalog: Catalog, take aliases: List<NamedSet>, delegation: Delegati
   }
 
   // A caller has no other way to find a server that's inside the subdomain (RFC 9471).
-  for value in delegation.servers.values {
-    if value is :ns(host) and is_within(host, delegation.domain) {
-      reply.glue += addresses_of(catalog, host)
+  for value in delegation.servers.values.first_items(max_records) {
+    host = value.host() else continue
+    addresses = addresses_of(catalog, host, may_use_glue: true)
+    if is_within(host, delegation.domain) {
+      reply.glue += addresses
+    } else {
+      reply.extras += addresses
     }
   }
 
   reply
 }
 
-fn addresses_of(catalog: Catalog, host: [Label]) -> List<NamedSet> {
+// The addresses of the hosts that the answers name, which save the caller another query.
+fn helpful_addresses(catalog: Catalog, take answers: List<NamedSet>) -> List<NamedSet> {
+  var addresses = List<NamedSet>(), seen = Set<Name>()
+  for answer in answers {
+    if answer.set.kind is :a | :aaaa { _ = seen.add(copy answer.owner) }
+  }
+
+  for answer in answers {
+    for value in answer.set.values.first_items(max_records) {
+      if value.host() is some(host) and seen.add(copy host) {
+        addresses += addresses_of(catalog, host, may_use_glue: value is :ns(_))
+      }
+    }
+  }
+
+  addresses
+}
+
+fn addresses_of(catalog: Catalog, host: [Label], may_use_glue: Bool) -> List<NamedSet> {
   zone = catalog.zone_for(host) else return []
   sets = match zone.search(host) {
     :exact(own) | :wildcard(own) => own
-    :delegated(_) => zone.glue(host)
-    :missing => return []
+    :delegated(_) if may_use_glue => zone.glue(host)
+    :delegated(_) | :missing => return []
   }
 
   sets_of_type(host, sets, Kind.a.code) + sets_of_type(host, sets, Kind.aaaa.code)

@@ -162,3 +162,24 @@ test "the parent says that a subdomain has no DS records" {
   expect ask(catalog, each("lab.lan", "own.lan", "lan"), "DS") == no_data()
   expect ask(catalog, "deep.lab.lan", "DS") == lab_referral()
 }
+
+test "the addresses of the hosts in an answer come with it, once each" {
+  catalog = lan("@ NS host\n MX 1 host\n MX 2 host\n SRV 1 1 1 host\nhost A 10.0.0.1\n AAAA ::1")
+  expect ask(catalog, "lan", each("NS", "MX", "SRV", "ANY")).additional
+    == ["host.lan. 60 A 10.0.0.1", "host.lan. 60 AAAA ::1"]
+  expect ask(lan("@ A 10.0.0.1\n MX 1 @"), "lan", "ANY").additional == []
+}
+
+test "an address below a delegation is only given out for a name server" {
+  catalog = lan(delegating + "\n@ MX 1 ns.lab\nshop NS ns.lab")
+  expect ask(catalog, "lan", "MX").additional == []
+  expect ask(catalog, "shop.lan", "A").additional == lab_referral().additional
+}
+
+test "optional addresses that don't fit are left out whole, and the reply isn't truncated" {
+  many = List.filled_by(31, i => "big A 10.0.1.{i}\n").join("")
+  catalog = lan(many + "small A 10.0.0.1\n@ MX 1 big\n MX 2 small\nlab NS big\n NS small")
+  (name, status) = each(("lan", "NOERROR aa"), ("lab.lan", "NOERROR"))
+  response = ask(catalog, name, "MX")
+  expect response.status == status and response.additional == ["small.lan. 60 A 10.0.0.1"]
+}

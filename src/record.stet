@@ -1,5 +1,5 @@
 // The records that a zone can hold.
-import ./name { Name }
+import ./name { Label, Name }
 
 pub const internet_class: u16 = 1  // the class of every record
 
@@ -56,5 +56,13 @@ pub fn Value.kind(self) -> Kind {
     :txt(_) => :txt
     :aaaa(_, _) => :aaaa
     :srv(_, _, _, _) => :srv
+  }
+}
+
+// The host that a caller will want to connect to next.
+pub fn Value.host(self) -> [Label]? {
+  match self {
+    :ns(host) | :mx(_, host) | :srv(_, _, _, host) => host
+    :a(_) | :aaaa(_, _) | :cname(_) | :soa(_) | :ptr(_) | :txt(_) => none
   }
 }

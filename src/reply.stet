@@ -17,7 +17,8 @@ pub data Reply {
   is_authoritative: Bool = false,
   answers: List<NamedSet> = [],
   authority: List<NamedSet> = [],
-  glue: List<NamedSet> = [],  // addresses that a referral is useless without
+  glue: List<NamedSet> = [],    // addresses that a referral is useless without
+  extras: List<NamedSet> = [],  // addresses that are only sent if there's room
 }
 
 const plain_size = 512     // Every caller accepts this much.
@@ -54,6 +55,7 @@ pub fn encode(query: Query, reply: Reply) -> List<u8> {
 
   authority_count = writer.add_required(reply.authority)
   glue_count = writer.add_required(reply.glue)
+  extra_count = writer.add_optional(reply.extras)
 
   var flags = response_flag | (query.header.flags & repeated_flags) | (status.code & 0xf)
   if reply.is_authoritative { flags |= authoritative_flag }
@@ -65,7 +67,7 @@ pub fn encode(query: Query, reply: Reply) -> List<u8> {
   bytes.put_be16(if query.question is none { 0 } else { 1 })
   bytes.put_be16(u16(answer_count))
   bytes.put_be16(u16(authority_count))
-  bytes.put_be16(u16(glue_count + opt_count))
+  bytes.put_be16(u16(glue_count + extra_count + opt_count))
   bytes.extend(writer.body)
   if query.edns is some(edns) { put_opt(edit bytes, edns, status) }
   bytes

@@ -47,6 +47,18 @@ pub fn Writer.add_required(edit self, sets: [NamedSet]) -> Int {
   count
 }
 
+// Adds each set that fits, and returns how many records those have.
+pub fn Writer.add_optional(edit self, sets: [NamedSet]) -> Int {
+  if @is_truncated { return 0 }
+
+  var count = 0
+  for named in sets {
+    if @try_set(named) { count += named.set.values.size }
+  }
+
+  count
+}
+
 // Adds the whole set, or else adds nothing and returns false.
 fn Writer.try_set(edit self, named: NamedSet) -> Bool {
   start = @body.size
