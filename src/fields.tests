@@ -67,6 +67,8 @@ test "a bad value is explained" {
   expect complaint(:a, "10.0.0.1 10.0.0.2") == "`10.0.0.2` isn't expected here"
   expect complaint(:mx, "65536 mail") == "`65536` isn't a number from 0 to 65535"
   expect complaint(:mx, "10") == "a name is missing"
+  expect complaint(:ns, `a\1`) == "`a\\1` isn't a name"
+  expect complaint(:soa, ". . 1 2 3 4 soon") == "`soon` isn't a time from 0 to 2147483647 seconds"
   expect complaint(:ns, `"ns"`) == "a name can't be in quotes"
   expect complaint(:txt, `"\256"`) == "`\\256` isn't escaped properly"
   expect complaint(:txt, "a".repeat(256)) == "a string is over 255 bytes, so split it into several"

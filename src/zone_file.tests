@@ -50,6 +50,7 @@ test complaint {
   head + "$INCLUDE other"           => "3: `$INCLUDE` isn't a supported directive"
   head + "$TTL 1 2"                 => "3: `2` isn't expected here"
   head + "www"                      => "3: a record type is missing"
+  head + "www TXT"                  => "3: a string is missing"
   head + "www CH A 10.0.0.1"        => "3: `CH` isn't a supported record type"
   head + "org. A 10.0.0.1"          => "3: the name is outside the zone"
   head + "xexample.org. TXT a"      => "3: the name is outside the zone"
