@@ -1,6 +1,6 @@
 // What a reply says, and how it's written as a datagram.
 import ./query { Edns, Query, opt_type }
-import ./writer { NamedSet, Writer }
+import ./writer { NamedSet, Writer, is_whole_sets, record_count }
 
 pub table Status  | code: u16 {
   no_error        | 0
@@ -39,7 +39,35 @@ fn size_limit(query: Query) -> Int {
   Int(edns.max_size).clamp(plain_size, max_size)
 }
 
+// For the claims, these read a header as a caller does (RFC 1035, section 4.1.1).
+pub spec fn says_truncated(bytes: [u8]) -> Bool { (bytes.be16(2) else 0) / 512 % 2 == 1 }
+pub spec fn says_no_such_name(bytes: [u8]) -> Bool { (bytes.be16(2) else 0) % 16 == 3 }
+pub spec fn answers_in(bytes: [u8]) -> Int { bytes.be16(6) else 0 }
+spec fn authority_in(bytes: [u8]) -> Int { bytes.be16(8) else 0 }
+spec fn additional_in(bytes: [u8]) -> Int { bytes.be16(10) else 0 }
+
+pub spec fn is_acceptable(size: Int, query: Query) -> Bool {
+  size <= 512 or (query.edns is some(edns) and size <= edns.max_size)
+}
+
 pub fn encode(query: Query, reply: Reply) -> List<u8> {
+  claim is_acceptable(result.size, query)
+
+  // No set is sent in part, and nothing that's required is left out without saying so.
+  claim is_whole_sets(answers_in(result), reply.answers)
+  claim is_whole_sets(authority_in(result), reply.authority)
+  claim if not says_truncated(result) {
+    answers_in(result) == record_count(reply.answers)
+      and authority_in(result) == record_count(reply.authority)
+      and additional_in(result)
+        >= record_count(reply.glue) + (if query.edns is none { 0 } else { 1 })
+  }
+
+  // "No such name" never comes without the aliases that show which name is meant.
+  claim if says_no_such_name(result) {
+    reply.status == :no_such_name and answers_in(result) == record_count(reply.answers)
+  }
+
   // The OPT record comes last, and even a truncated reply has it.
   opt_count = if query.edns is none { 0 } else { 1 }
   var writer = Writer.new(size_limit(query) - opt_count * opt_size, query.question)

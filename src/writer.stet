@@ -18,7 +18,18 @@ pub type Writer {
   offsets: Map<Name, u16> = Map(),  // where each name that can be pointed to is in the reply
 }
 
+pub spec fn Writer.fits(self) -> Bool { header_size + @body.size <= @limit }
+
+pub spec fn record_count(sets: [NamedSet]) -> Int { sets.sum(named => named.set.values.size) }
+
+// Whether `count` records are exactly the first few sets, with no part of the next.
+pub spec fn is_whole_sets(count: Int, sets: [NamedSet]) -> Bool {
+  any kept in 0..=sets.size { count == record_count(sets[..kept]) }
+}
+
 pub fn Writer.new(limit: Limit, question: Question?) -> Writer {
+  claim result.fits() and result.limit == limit and not result.is_truncated
+
   var writer = Writer { limit }
   asked = question else return writer
   var offset = header_size
@@ -34,8 +45,15 @@ pub fn Writer.new(limit: Limit, question: Question?) -> Writer {
 // Adds sets in order, and returns how many records they have. Once one doesn't fit, the reply is
 // truncated, and nothing more is added to it.
 pub fn Writer.add_required(edit self, sets: [NamedSet]) -> Int {
+  proved require @fits()
+  claim @fits() and 0 <= result <= @body.size - old @body.size
+  claim is_whole_sets(result, sets)
+  claim @is_truncated or (result == record_count(sets) and not old @is_truncated)
+
   var count = 0
-  for named in sets {
+  for at, named in sets {
+    invariant count == record_count(sets[..at])
+
     if @is_truncated or not @try_set(named) {
       @is_truncated = true
       break
@@ -49,6 +67,9 @@ pub fn Writer.add_required(edit self, sets: [NamedSet]) -> Int {
 
 // Adds each set that fits, and returns how many records those have.
 pub fn Writer.add_optional(edit self, sets: [NamedSet]) -> Int {
+  proved require @fits()
+  claim @fits() and 0 <= result <= @body.size - old @body.size
+
   if @is_truncated { return 0 }
 
   var count = 0
@@ -61,6 +82,14 @@ pub fn Writer.add_optional(edit self, sets: [NamedSet]) -> Int {
 
 // Adds the whole set, or else adds nothing and returns false.
 fn Writer.try_set(edit self, named: NamedSet) -> Bool {
+  proved require @fits()
+  claim @fits()
+  claim if result {
+    @body.size >= old @body.size + named.set.values.size
+  } else {
+    @body == old @body
+  }
+
   start = @body.size
   for value in named.set.values {
     if not @try_record(named, value) {
@@ -75,6 +104,9 @@ fn Writer.try_set(edit self, named: NamedSet) -> Bool {
 
 // Returns false if the record goes past the limit, and leaves it to the caller to remove it.
 fn Writer.try_record(edit self, named: NamedSet, value: Value) -> Bool {
+  claim result == @fits()
+  claim @body.starts_with(old @body) and @body.size > old @body.size
+
   @put_name(named.owner)
   @body.put_be16(named.set.kind.code)
   @body.put_be16(internet_class)
@@ -90,6 +122,8 @@ fn Writer.try_record(edit self, named: NamedSet, value: Value) -> Bool {
 }
 
 fn Writer.put_value(edit self, value: Value) {
+  claim @body.starts_with(old @body)
+
   match value {
     :a(bits) => @body.put_be32(bits)
     :aaaa(high, low) => {
@@ -120,6 +154,8 @@ fn Writer.put_value(edit self, value: Value) {
 
 // Writes labels until the rest of the name is already in the reply, and then points to that.
 fn Writer.put_name(edit self, name: [Label]) {
+  claim @body.starts_with(old @body)
+
   for start, label in name {
     if @offsets.get(name[start..]) is some(offset) { return @body.put_be16(pointer_tag | offset) }
     @remember(name[start..], header_size + @body.size)
