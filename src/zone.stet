@@ -13,6 +13,9 @@ pub type Zone {
   // Every name that exists. One that only has records below it is here too, with no sets.
   nodes: Map<Name, List<RecordSet>>,
 }
+  claim every name, _ in @nodes {
+    every start in 0..=name.size { @nodes.has(name[start..]) }
+  }
 
 // Why a record can't be added.
 pub table Conflict | message: Str {
@@ -27,7 +30,18 @@ pub data Delegation { domain: [Label], servers: read RecordSet }
 
 pub type Search = exact([RecordSet]) | wildcard([RecordSet]) | delegated(Delegation) | missing
 
+pub spec fn Zone.has(self, name: [Label]) -> Bool { @nodes.has(name) }
+
+// Whether the zone has NS records for a subdomain that the name is within.
+pub spec fn Zone.delegates(self, name: [Label]) -> Bool {
+  any start in 0..name.size - @apex.size {
+    @nodes.get(name[start..]) is some(sets) and sets.any(set => set.kind == :ns)
+  }
+}
+
 pub fn Zone.new(apex: Name, ttl: Seconds, soa: Soa) -> Zone {
+  claim result.apex == apex and result.has(apex)
+
   set = RecordSet { kind: :soa, ttl, values: [:soa(Box.of(soa))] }
   negative_soa = RecordSet { ..set, ttl: min(ttl, soa.negative_ttl) }
   var zone = Zone { apex, negative_soa, nodes: Map() }
@@ -38,13 +52,27 @@ pub fn Zone.new(apex: Name, ttl: Seconds, soa: Soa) -> Zone {
 
 // Makes a name exist, along with its ancestors.
 pub fn Zone.add_name(edit self, name: [Label]) {
-  for start in reverse 0..name.size + 1 {
-    if not @nodes.has(name[start..]) { @nodes[name[start..]] = [] }
+  claim terminates
+  claim every other: Name {
+    @has(other) == ((old self).has(other) or is_within(name, other))
   }
+
+  if @nodes.has(name) { return }
+
+  // allow(deep-input): A name has at most 127 labels.
+  if name.size > 0 { @add_name(name[1..]) }
+  @nodes[name] = []
 }
 
 // A repeated record counts once, and a set has the lowest of its TTLs (RFC 2181, section 5).
 pub fn Zone.add(edit self, record: Record) fails Conflict {
+  // The record's name and its ancestors now exist, and no other name appears or disappears.
+  claim if succeeds {
+    every name: Name {
+      @has(name) == ((old self).has(name) or is_within(record.owner, name))
+    }
+  }
+
   if @conflict(record) is some(conflict) { fail conflict }
 
   @add_name(record.owner)
@@ -73,6 +101,20 @@ fn Zone.conflict(self, record: Record) -> Conflict? {
 
 // `name` has to be within the zone.
 pub fn Zone.search(self, name: [Label]) -> Search {
+  claim (result is :delegated(_)) == @delegates(name)
+
+  // A name that exists gets its own records. It's never missing, and never gets a wildcard's.
+  claim if @has(name) and not @delegates(name) { result is :exact(sets) and sets == @nodes[name] }
+
+  // Nor does a wildcard reach past a name that exists, to those below it.
+  claim if result is :wildcard(sets) {
+    any start in 1..=name.size {
+      @nodes.get([wildcard_label] + name[start..]) is some(source)
+        and sets == source
+        and every closer in 0..start { not @has(name[closer..]) }
+    }
+  }
+
   if @delegation_for(name) is some(delegation) { return :delegated(delegation) }
   if @nodes.get(name) is some(sets) { return :exact(sets) }
   if @wildcard_for(name) is some(sets) { :wildcard(sets) } else { :missing }
@@ -92,6 +134,8 @@ fn Zone.delegation_for(self, name: [Label]) -> Delegation? {
 // Only the wildcard directly below the closest ancestor that exists can apply (RFC 4592).
 fn Zone.wildcard_for(self, name: [Label]) -> [RecordSet]? {
   for start in 1..name.size + 1 {
+    invariant every closer in 1..start { not @has(name[closer..]) }
+
     if @nodes.has(name[start..]) { return try @nodes.get([wildcard_label] + name[start..]) }
   }
 
