@@ -18,8 +18,14 @@ pub fn answer(catalog: Catalog, name: [Label], type_code: u16) -> Reply {
 
   var reply = Reply { status: :no_error, is_authoritative: true }, current = name
   for _ in 0..max_records {
+    // A validating resolver asks for a subdomain's DS records to learn whether it's signed. Our
+    // zones have none, but it's for the parent to say so (RFC 4035, section 3.1.4.1).
+    if type_code == ds_type and parent_zone(catalog, current) is some(parent) {
+      return Reply { ..reply, authority: [negative_soa(parent)] }
+    }
+
     // The caller has to follow an alias that leads out of our zones.
-    zone = responsible_zone(catalog, current, type_code) else break
+    zone = catalog.zone_for(current) else break
     match zone.search(current) {
       :exact(sets) | :wildcard(sets) => {
         wanted = sets_of_type(current, sets, type_code)
@@ -35,9 +41,6 @@ pub fn answer(catalog: Catalog, name: [Label], type_code: u16) -> Reply {
         if is_loop { return Reply { ..reply, status: :server_failure } }
         current = target
       }
-      :delegated(delegation) if type_code == ds_type and delegation.domain == current => {
-        return Reply { ..reply, authority: [negative_soa(zone)] }
-      }
       :delegated(delegation) => return referral(catalog, reply.answers, delegation)
       :missing => return Reply { ..reply, status: :no_such_name, authority: [negative_soa(zone)] }
     }
@@ -46,14 +49,16 @@ pub fn answer(catalog: Catalog, name: [Label], type_code: u16) -> Reply {
   reply
 }
 
-// A validating resolver asks for a subdomain's DS records to learn whether it's signed. Our zones
-// have none, but it's for the parent to say so (RFC 4035, section 3.1.4.1).
-fn responsible_zone(catalog: Catalog, name: [Label], type_code: u16) -> read Zone? {
-  if type_code == ds_type and name.size > 0 and catalog.zone_for(name[1..]) is some(parent) {
-    return parent
+// If another zone begins at this name, whether or not it's ours, returns our zone that ends there.
+fn parent_zone(catalog: Catalog, name: [Label]) -> read Zone? {
+  parent = try catalog.zone_for(try name.slice(1, name.size))
+  is_boundary = if parent.search(name) is :delegated(delegation) {
+    delegation.domain == name
+  } else {
+    (try catalog.zone_for(name)).apex == name
   }
 
-  catalog.zone_for(name)
+  if is_boundary { parent } else { none }
 }
 
 // The authoritative flag is about the name that was asked for, which is ours only if it's an alias.

@@ -183,3 +183,8 @@ test "optional addresses that don't fit are left out whole, and the reply isn't 
   response = ask(catalog, name, "MX")
   expect response.status == status and response.additional == ["small.lan. 60 A 10.0.0.1"]
 }
+
+test "a DS query doesn't follow a parent's alias that an inner zone hides" {
+  catalog = catalog_of([("lan", "own CNAME gone"), ("own.lan", "")])
+  expect ask(catalog, "own.lan", "DS") == no_data()
+}
