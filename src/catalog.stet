@@ -4,6 +4,11 @@ import ./zone { Zone }
 
 pub type Catalog { zones: Map<Name, Zone> }
 
+// Whether the name exists in the zone that answers for it.
+pub spec fn Catalog.has(self, name: [Label]) -> Bool {
+  @zone_for(name) is some(zone) and zone.has(name)
+}
+
 pub fn Catalog.new() -> Catalog { Catalog { zones: Map() } }
 
 // Returns false if there's already a zone for that domain.
@@ -24,6 +29,15 @@ pub fn Catalog.add(edit self, take zone: Zone) -> Bool {
 // Of the zones that the name is within, returns the one that's closest to it.
 pub fn Catalog.zone_for(self, name: [Label]) -> read Zone? {
   from self
+  claim if result is some(zone) {
+    any start in 0..=name.size {
+      @zones.get(name[start..]) is some(closest)
+        and identical(closest, zone)
+        and every closer in 0..start { not @zones.has(name[closer..]) }
+    }
+  } else {
+    every start in 0..=name.size { not @zones.has(name[start..]) }
+  }
 
   for start in 0..name.size + 1 {
     if @zones.get(name[start..]) is some(zone) { return zone }

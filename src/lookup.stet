@@ -3,7 +3,7 @@ import ./catalog { Catalog }
 import ./name { Label, Name, is_within }
 import ./record { Kind, RecordSet }
 import ./reply { Reply, max_size }
-import ./writer { NamedSet }
+import ./writer { NamedSet, record_count }
 import ./zone { Delegation, Zone }
 
 const ds_type: u16 = 43
@@ -13,11 +13,57 @@ const any_type: u16 = 255
 // for more couldn't change it.
 const max_records = max_size / 12
 
+// Whether the set is ours to give under that name: the name isn't delegated, and if it exists, the
+// set is its own and not a wildcard's.
+spec fn is_rightful(catalog: Catalog, named: NamedSet) -> Bool {
+  zone = catalog.zone_for(named.owner) else return false
+  not zone.delegates(named.owner)
+    and (not zone.has(named.owner) or zone.own_sets(named.owner).has(named.set))
+}
+
+// Whether the answers include the name's own records of that type, unless it's delegated.
+spec fn is_answered(catalog: Catalog, name: [Label], type_code: u16, answers: [NamedSet]) -> Bool {
+  zone = catalog.zone_for(name) else return true
+  zone.delegates(name) or every set in zone.own_sets(name) {
+    set.kind.code != type_code or answers.any(named => named.set == set)
+  }
+}
+
+// Whether `end` is the target of the last of these aliases, or `name` itself if there are none.
+spec fn leads_to(name: [Label], aliases: [NamedSet], end: [Label]) -> Bool {
+  last = aliases.last() else return end == name
+  last.set.values.first() is some(:cname(target)) and target == end
+}
+
 pub fn answer(catalog: Catalog, name: [Label], type_code: u16) -> Reply {
+  // "No such name" is never said of a name that exists, whether it was asked for or is a target.
+  claim if result.status == :no_such_name {
+    every end: Name {
+      if leads_to(name, result.answers, end) { not catalog.has(end) }
+    }
+  }
+
+  claim if result.status == :no_such_name and catalog.has(name) { record_count(result.answers) > 0 }
+
+  claim every named in result.answers { is_rightful(catalog, named) }
+  claim is_answered(catalog, name, type_code, result.answers)
+
+  // A delegated name gets a referral.
+  claim if catalog.zone_for(name) is some(zone) and zone.delegates(name) and type_code != ds_type {
+    result.status == :no_error
+      and not result.is_authoritative
+      and result.authority.any(named => named.set.kind == :ns)
+  }
+
   if catalog.zone_for(name) is none { return Reply { status: :refused } }
 
   var reply = Reply { status: :no_error, is_authoritative: true }, current = name
-  for _ in 0..max_records {
+  for step in 0..max_records {
+    invariant reply.answers.size == step and leads_to(name, reply.answers, current)
+    invariant every named in reply.answers { is_rightful(catalog, named) }
+    invariant step == 0 or is_answered(catalog, name, type_code, reply.answers)
+    invariant step == 0 or (catalog.zone_for(name) is some(first) and not first.delegates(name))
+
     // A validating resolver asks for a subdomain's DS records to learn whether it's signed. Our
     // zones have none, but it's for the parent to say so (RFC 4035, section 3.1.4.1).
     if type_code == ds_type and parent_zone(catalog, current) is some(parent) {
@@ -63,6 +109,10 @@ fn parent_zone(catalog: Catalog, name: [Label]) -> read Zone? {
 
 // The authoritative flag is about the name that was asked for, which is ours only if it's an alias.
 fn referral(catalog: Catalog, take aliases: List<NamedSet>, delegation: Delegation) -> Reply {
+  claim result.status == :no_error and result.is_authoritative == (aliases.size > 0)
+  claim identical(result.answers, aliases)
+    and result.authority.any(named => named.set == delegation.servers)
+
   var reply = Reply {
     status: :no_error,
     is_authoritative: not aliases.is_empty(),
@@ -119,6 +169,11 @@ fn alias_target(sets: [RecordSet]) -> [Label]? {
 }
 
 fn sets_of_type(owner: [Label], sets: [RecordSet], type_code: u16) -> List<NamedSet> {
+  claim every named in result { named.owner == owner and sets.has(named.set) }
+  claim every set in sets {
+    set.kind.code != type_code or result.any(named => named.set == set)
+  }
+
   var wanted = List<NamedSet>()
   for set in sets {
     if type_code == any_type or type_code == set.kind.code { wanted.push(NamedSet { owner, set }) }

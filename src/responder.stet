@@ -3,12 +3,24 @@ import ./catalog { Catalog }
 import ./lookup
 import ./query { Query }
 import ./record { internet_class }
-import ./reply { Reply }
+import ./reply { Reply, answers_in, is_acceptable, says_no_such_name }
 
 const any_class: u16 = 255
 
 // Returns none if the datagram gets no reply.
 pub fn respond(catalog: Catalog, datagram: [u8]) -> List<u8>? {
+  claim never panics
+  claim terminates
+  claim (result is none) == (datagram.size < 12 or datagram[2] >= 0x80)
+  claim if result is some(bytes) and query.parse(datagram) is some(asked) {
+    is_acceptable(bytes.size, asked)
+  }
+
+  // If the name exists, the reply only says "no such name" of the target of an alias that it shows.
+  claim if result is some(bytes) and query.parse(datagram)?.question is some(question) {
+    if catalog.has(question.name) and says_no_such_name(bytes) { answers_in(bytes) > 0 }
+  }
+
   request = try query.parse(datagram)
   reply.encode(request, reply_to(catalog, request))
 }

@@ -32,6 +32,8 @@ pub type Search = exact([RecordSet]) | wildcard([RecordSet]) | delegated(Delegat
 
 pub spec fn Zone.has(self, name: [Label]) -> Bool { @nodes.has(name) }
 
+pub spec fn Zone.own_sets(self, name: [Label]) -> [RecordSet] { @nodes.get(name) else [] }
+
 // Whether the zone has NS records for a subdomain that the name is within.
 pub spec fn Zone.delegates(self, name: [Label]) -> Bool {
   any start in 0..name.size - @apex.size {
@@ -104,7 +106,9 @@ pub fn Zone.search(self, name: [Label]) -> Search {
   claim (result is :delegated(_)) == @delegates(name)
 
   // A name that exists gets its own records. It's never missing, and never gets a wildcard's.
-  claim if @has(name) and not @delegates(name) { result is :exact(sets) and sets == @nodes[name] }
+  claim if @has(name) and not @delegates(name) {
+    result is :exact(sets) and sets == @own_sets(name)
+  }
 
   // Nor does a wildcard reach past a name that exists, to those below it.
   claim if result is :wildcard(sets) {
