@@ -3,6 +3,7 @@ import ./name { Label, Name, is_within }
 import ./zone { Zone }
 
 pub type Catalog { zones: Map<Name, Zone> }
+  claim every apex, zone in @zones { zone.apex == apex }
 
 // Whether the name exists in the zone that answers for it.
 pub spec fn Catalog.has(self, name: [Label]) -> Bool {
@@ -13,11 +14,29 @@ pub fn Catalog.new() -> Catalog { Catalog { zones: Map() } }
 
 // Returns false if there's already a zone for that domain.
 pub fn Catalog.add(edit self, take zone: Zone) -> Bool {
+  // No zone loses a name, and the new one keeps all of its own.
+  claim every apex, before in old @zones {
+    every name: Name {
+      if before.has(name) { @zones.get(apex) is some(after) and after.has(name) }
+    }
+  }
+
+  claim every name: Name {
+    if result and (old zone).has(name) {
+      @zones.get((old zone).apex) is some(added) and added.has(name)
+    }
+  }
+
   if @zones.has(zone.apex) { return false }
 
-  // The names that lead down to an inner zone exist, even if the outer one's file doesn't have
-  // them.
+  // The names that lead down to an inner zone exist, even if the outer one's file lacks them.
   for _, edit other in @zones {
+    invariant every apex, before in old @zones {
+      every name: Name {
+        if before.has(name) { @zones.get(apex) is some(after) and after.has(name) }
+      }
+    }
+
     if is_within(zone.apex, other.apex) { other.add_name(zone.apex) }
     if is_within(other.apex, zone.apex) { zone.add_name(other.apex) }
   }
