@@ -12,3 +12,16 @@
 5. For a subdomain that I've delegated, the server refers callers onward, and never answers in its place.
 6. No datagram, and no loop of aliases, can crash or hang the server.
 7. A mistake in a zone file stops the server from starting, and I'm told where it is.
+
+## Other rules
+- A name outside every zone, or a class other than IN or ANY, is REFUSED.
+- A zone transfer, or any operation but a query, gets NOTIMP. A malformed query gets FORMERR, and a version of EDNS above 0 gets BADVERS.
+- A datagram over 4096 bytes gets no reply.
+- The required sets are the answers, a negative answer's SOA, a referral's NS records, and the addresses of those servers that are inside the subdomain. Nothing is sent after the first that doesn't fit.
+- The addresses of other NS, MX and SRV hosts are added if they fit, and leaving them out doesn't mark the reply truncated.
+- ANY gets all of a name's sets. A query for ANY or CNAME gets an alias without following it.
+- An alias that leads out of our zones ends the answer. A loop of aliases gets SERVFAIL, with each alias once.
+- If one of our zones is inside another, the inner one answers for its names, and the outer one's records there are ignored. The names between the two exist.
+- Names match in either case. The question is repeated exactly, and names from the files are sent in lower case, unless they point into the question.
+- A record with no TTL takes `$TTL`'s, or else the last one stated. A set has the lowest TTL of its records, and a repeated record counts once.
+- The server won't start with a record outside its zone, a second SOA, a CNAME beside another record, NS records on a wildcard, or two files for one zone.

@@ -14,7 +14,7 @@ import ./zone_file
 
 data Options {
   listen: net.Address,   // where queries arrive
-  zone: List<cli.File>,  // a zone file to answer from, which can be given more than once
+  zone: List<cli.File>,  // a zone file to answer from
 }
 
 Options is cli.Cli { zone as "--zone" }
