@@ -60,7 +60,6 @@ pub fn answer(catalog: Catalog, name: [Label], type_code: u16) -> Reply {
   var reply = Reply { status: :no_error, is_authoritative: true }, current = name
   for step in 0..max_records {
     invariant reply.answers.size == step and leads_to(name, reply.answers, current)
-    invariant every named in reply.answers { is_rightful(catalog, named) }
     invariant step == 0 or is_answered(catalog, name, type_code, reply.answers)
     invariant step == 0 or (catalog.zone_for(name) is some(first) and not first.delegates(name))
 

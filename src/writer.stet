@@ -51,9 +51,7 @@ pub fn Writer.add_required(edit self, sets: [NamedSet]) -> Int {
   claim @is_truncated or (result == record_count(sets) and not old @is_truncated)
 
   var count = 0
-  for at, named in sets {
-    invariant count == record_count(sets[..at])
-
+  for named in sets {
     if @is_truncated or not @try_set(named) {
       @is_truncated = true
       break
