@@ -142,9 +142,13 @@ fn helpful_addresses(catalog: Catalog, take answers: List<NamedSet>) -> List<Nam
 
   for answer in answers {
     for value in answer.set.values.first_items(max_records) {
-      if value.host() is some(host) and seen.add(copy host) {
-        addresses += addresses_of(catalog, host, may_use_glue: value is :ns(_))
-      }
+      host = value.host() else continue
+      if seen.has(host) { continue }
+
+      // If a delegation hides a host's addresses, a later NS record may still bring them.
+      found = addresses_of(catalog, host, may_use_glue: value is :ns(_))
+      if not found.is_empty() { _ = seen.add(copy host) }
+      addresses += found
     }
   }
 

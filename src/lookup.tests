@@ -176,6 +176,12 @@ test "an address below a delegation is only given out for a name server" {
   expect ask(catalog, "shop.lan", "A").additional == lab_referral().additional
 }
 
+test "a name server's address is given out even if it's a mail host too" {
+  records = each("@ MX 1 ns.lab\n NS ns.lab", "@ NS ns.lab\n MX 1 ns.lab")
+  catalog = lan("{records}\nlab NS ns.lab\nns.lab A 10.0.1.1")
+  expect ask(catalog, "lan", "ANY").additional == ["ns.lab.lan. 60 A 10.0.1.1"]
+}
+
 test "optional addresses that don't fit are left out whole, and the reply isn't truncated" {
   many = List.filled_by(31, i => "big A 10.0.1.{i}\n").join("")
   catalog = lan(many + "small A 10.0.0.1\n@ MX 1 big\n MX 2 small\nlab NS big\n NS small")
