@@ -9,7 +9,7 @@ const digits = ascii_set("0123456789")
 const max_value_size = 0xffff  // A record's length is sent in 16 bits.
 
 // `origin` is what `@` stands for, and what's added to a name that doesn't end in a dot.
-pub type Fields { line: Int, rest: [Token], origin: Name? }
+pub type Fields { pub readonly line: Int, rest: [Token], origin: Name? }
 
 pub fn new(entry: Entry, take origin: Name?) -> Fields {
   Fields { line: entry.line, rest: entry.tokens, origin }
@@ -112,6 +112,8 @@ fn Fields.strings(edit self) -> List<ShortString> {
 }
 
 pub fn Fields.value(edit self, kind: Kind) -> Value {
+  claim if fails mistake { mistake.line == @line }
+
   match kind {
     :a => {
       text = @word("an address")

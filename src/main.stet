@@ -23,7 +23,16 @@ data BadZone { reason: LogLine }
 
 data Datagram { sender: net.Peer, bytes: List<u8> }
 
+// The server doesn't listen unless every zone file was read, and none had a mistake.
+claim before net.listen_udp { load_zones returned _ }
+
 fn load_zones(files: [cli.File]) -> Catalog fails BadZone {
+  claim if succeeds {
+    zone_file.parse.calls.size == files.size
+      and zone_file.parse never failed
+      and every Catalog.add returned is_added { is_added }
+  }
+
   if files.is_empty() { fail BadZone { reason: "give at least one --zone" } }
 
   var catalog = Catalog.new()

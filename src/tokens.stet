@@ -14,11 +14,29 @@ const blank = ascii_set(" \t\r")
 const word_end = ascii_set(" \t\r;()\"")
 const quote = ascii_set("\"")
 
+pub spec fn has_line(text: [u8], line: Int) -> Bool { 1 <= line <= text.count_of('\n') + 1 }
+
+proof fn one_more_line_than_breaks(text: [u8]) {
+  claim text.parts('\n').size == text.count_of('\n') + 1
+}
+
 // Leaves out comments and blank lines.
 pub fn entries(text: [u8]) -> List<Entry> fails Mistake {
+  claim if fails mistake { has_line(text, mistake.line) }
+  claim if succeeds {
+    every entry in result { has_line(text, entry.line) }
+  }
+
   var found = List<Entry>(), line = 0, is_open = false
   var entry = Entry { line: 1, is_indented: false }
-  for bytes in (text.strip_prefix(byte_order_mark) else text).split('\n') {
+  lines = text.strip_prefix(byte_order_mark) else text
+  proof one_more_line_than_breaks(lines)
+  prove lines.count_of('\n') <= text.count_of('\n')
+  for bytes in lines.split('\n') {
+    invariant line + _rest.remaining().size <= text.count_of('\n') + 1
+    invariant line >= 0 and has_line(text, entry.line)
+    invariant every earlier in found { has_line(text, earlier.line) }
+
     line += 1
     if not is_open {
       entry = Entry { line, is_indented: bytes.skip(0, blank) > 0 }
@@ -38,6 +56,7 @@ pub fn entries(text: [u8]) -> List<Entry> fails Mistake {
 // `is_open` says whether a parenthesis is waiting to be closed.
 fn read_line(bytes: [u8], line: Int, edit tokens: List<Token>, edit is_open: Bool) {
   from bytes
+  claim if fails mistake { mistake.line == line }
 
   var at = bytes.skip(0, blank)
   while at < bytes.size and bytes[at] != ';' {

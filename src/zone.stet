@@ -52,6 +52,11 @@ pub fn Zone.new(apex: Name, ttl: Seconds, soa: Soa) -> Zone {
   zone
 }
 
+proof fn has_ancestors(zone: Zone, name: [Label]) {
+  require zone.has(name)
+  claim every other: Name { not is_within(name, other) or zone.has(other) }
+}
+
 // Makes a name exist, along with its ancestors.
 pub fn Zone.add_name(edit self, name: [Label]) {
   claim terminates
@@ -59,11 +64,21 @@ pub fn Zone.add_name(edit self, name: [Label]) {
     @has(other) == ((old self).has(other) or is_within(name, other))
   }
 
-  if @nodes.has(name) { return }
+  var missing = 0
+  while missing <= name.size and not @nodes.has(name[missing..]) { missing += 1 }
 
-  // allow(deep-input): A name has at most 127 labels.
-  if name.size > 0 { @add_name(name[1..]) }
-  @nodes[name] = []
+  if missing <= name.size {
+    proof has_ancestors(self, name[missing..])
+  }
+
+  for start in reverse 0..missing {
+    invariant every other: Name {
+      @nodes.has(other)
+        == ((old @nodes).has(other) or (is_within(name, other) and other.size <= name.size - start))
+    }
+
+    @nodes[name[start..]] = []
+  }
 }
 
 // A repeated record counts once, and a set has the lowest of its TTLs (RFC 2181, section 5).

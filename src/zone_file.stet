@@ -2,7 +2,7 @@
 import ./fields { Fields }
 import ./name { Name }
 import ./record { Kind, Record, Seconds }
-import ./tokens { Entry, Mistake }
+import ./tokens { Entry, Mistake, has_line }
 import ./zone { Zone }
 
 // What an entry takes from earlier ones.
@@ -14,6 +14,10 @@ type Context {
 }
 
 pub fn parse(text: [u8]) -> Zone fails Mistake {
+  claim never panics
+  claim terminates
+  claim if fails mistake { has_line(text, mistake.line) }
+
   var context = Context {}, built: Zone? = none
   for entry in tokens.entries(text) {
     record = context.read_entry(entry) else continue
@@ -36,6 +40,8 @@ fn missing_soa(line: Int) -> Mistake {
 
 // Returns none for a directive.
 fn Context.read_entry(edit self, entry: Entry) -> Record? {
+  claim if fails mistake { mistake.line == entry.line }
+
   var input = fields.new(entry, @origin), record: Record? = none
   if input.peek() is some(text) and text.starts_with("$") {
     @read_directive(edit input)
@@ -59,6 +65,9 @@ fn Context.read_directive(edit self, edit input: Fields) {
 
 // Reads what follows the owner. The TTL and the class are optional, and can be in either order.
 fn Context.read_record(edit self, edit input: Fields) -> Record {
+  claim input.line == old input.line
+  claim if fails mistake { mistake.line == input.line }
+
   owner = @last_owner else fail input.mistake("the first record needs a name, and no indent")
   var stated_ttl = read_ttl(edit input), word = input.word("a record type")
   if word.equals_no_case_ascii("IN") {
