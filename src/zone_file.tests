@@ -1,3 +1,5 @@
+import ./samples { ask, catalog_of, found }
+
 const head = "$ORIGIN example.org.\n@ 60 IN SOA ns admin 1 2 3 4 5\n"
 
 // Shows each set that a name has, as its kind, its TTL and its number of records.
@@ -59,4 +61,106 @@ test complaint {
   head + "www CNAME a\nwww TXT a"   => "4: a name with a CNAME record can't have any other"
   head + "www CNAME a\nwww CNAME b" => "4: a name with a CNAME record can't have any other"
   head + "*.a NS ns"                => "3: a wildcard can't be delegated"
+}
+
+// A value as it's written in a file, and as a caller is shown it.
+table Sample | type_name: Str | written: Str       | shown: Str {
+  a          | "A"            | "10.0.0.1"         | "10.0.0.1"
+  aaaa       | "AAAA"         | "FD00:0::1"        | "fd00::1"
+  cname      | "CNAME"        | "@"                | "lan."
+  mx         | "MX"           | "10 Mail"          | "10 mail.lan."
+  ptr        | "PTR"          | `\104ost.example.` | "host.example."
+  srv        | "SRV"          | "1 2 3 ."          | "1 2 3 "
+  txt        | "TXT"          | `"a;(" b\"`        | `a;( b"`
+}
+
+// Each is a way to write a record whose TTL is 60.
+type Layout = short | in_full | class_first | commented | split | after_blanks | windows
+type Drafts = List<(Sample, Layout)> where it.size <= 8
+
+fn entry_text(owner: Str, sample: Sample, layout: Layout) -> Text {
+  record = "{sample.type_name} {sample.written}"
+  match layout {
+    :short => "{owner} {record}\n"
+    :in_full => "{owner}.lan. 60 IN {record}\n"
+    :class_first => "{owner.upper_ascii()}\tin\t1m\t{record}\n"
+    :commented => "; \"(\n{owner} {record};)\n"
+    :split => "{owner} ( ; one\n\n{sample.type_name}\n  {sample.written})\n"
+    :after_blanks => "\n \t\n{owner} {record} \n"
+    :windows => "\r\n{owner} {record}\r\n"
+  }
+}
+
+fn entries_text(prefix: Str, drafts: Drafts) -> Text {
+  List.filled_by(drafts.size, i => entry_text("{prefix}{i}", drafts[i].0, drafts[i].1)).join("")
+}
+
+test "a record is served as it was written, in any layout" (drafts: Drafts) {
+  catalog = catalog_of([("lan", entries_text("n", drafts))])
+  for i, (sample, _) in drafts {
+    expect ask(catalog, "n{i}.lan", "ANY")
+      == found(["n{i}.lan. 60 {sample.type_name} {sample.shown}"])
+  }
+}
+
+table Fault   | text: Str {
+  address     | "x A 10.0.0"
+  number      | "x MX 65536 mail"
+  time        | "x 1y A 10.0.0.1"
+  name        | "x..y A 10.0.0.1"
+  escape      | `x TXT \256`
+  type_name   | "x LOC 1"
+  directive   | "$INCLUDE other"
+  too_few     | "x SRV 1 2 3"
+  too_many    | "x NS a b"
+  split       | "x (\n A\n 10.0.0 )"
+  open_quote  | `x TXT "a`
+  extra_close | "x TXT a )"
+  outside     | "example.org. TXT a"
+  second_soa  | "@ SOA . . 1 2 3 4 5"
+  apex_alias  | "@ CNAME x"
+  wildcard_ns | "* NS x"
+}
+
+test "a faulty entry among good ones is reported with its own line" (
+  before: Drafts,
+  fault: Fault,
+  after: Drafts,
+) {
+  start = samples.zone_text("lan", entries_text("m", before))
+  reported = complaint("{start}{fault.text}\n{entries_text("n", after)}")
+  expect reported.starts_with("{start.count("\n") + 1}: ")
+}
+
+type Damage = replace(u8) | insert(u8) | delete | cut_off
+
+test "a damaged file is refused at or after the damage, or else gives well-formed replies" (
+  before: Drafts,
+  after: Drafts,
+  damages: List<(u16, Damage)>,
+) {
+  start = samples.zone_text("lan", entries_text("m", before))
+  var rest = entries_text("n", after).into_bytes()
+  for (position, damage) in damages.first_items(4) {
+    if rest.is_empty() { break }
+    at = Int(position) % rest.size
+    match damage {
+      :replace(byte) => rest[at] = byte
+      :insert(byte) => rest.insert(at, byte)
+      :delete => _ = rest.remove(at)
+      :cut_off => rest.truncate(at)
+    }
+  }
+
+  zone = parse(concat([start, rest])) catch mistake {
+    expect 0 < mistake.line - start.count("\n") <= rest.count(byte => byte == '\n') + 1
+    expect not mistake.message.is_empty()
+    return
+  }
+
+  var catalog = catalog_of([])
+  expect catalog.add(zone)
+
+  // Damage can leave a valid file that says something else, but each reply still has to decode.
+  for i in 0..after.size { _ = ask(catalog, "n{i}.lan", "ANY") }
 }
