@@ -43,7 +43,29 @@ pub type Value =
 pub data Record { owner: Name, ttl: Seconds, value: Value }
 
 // All of one name's records of one kind. They're sent together or not at all.
-pub data RecordSet { kind: Kind, ttl: Seconds, values: List<Value> }
+pub type RecordSet {
+  pub readonly kind: Kind,
+  pub readonly ttl: Seconds,
+  pub readonly values: List<Value>,
+}
+  claim @values.size > 0 and every value in @values { value.kind() == @kind }
+  claim every i, value in @values { not @values[..i].has(value) }
+
+pub fn RecordSet.new(ttl: Seconds, take value: Value) -> RecordSet {
+  claim result.kind == (old value).kind() and result.ttl == ttl and result.values == [old value]
+
+  RecordSet { kind: value.kind(), ttl, values: [value] }
+}
+
+// A repeated record counts once, and a set has the lowest of its TTLs (RFC 2181, section 5).
+pub fn RecordSet.add(edit self, ttl: Seconds, value: Value) {
+  proved require value.kind() == @kind
+  claim @kind == old @kind and @ttl == min(old @ttl, ttl)
+  claim @values == if (old @values).has(value) { old @values } else { old @values + [value] }
+
+  @ttl = min(@ttl, ttl)
+  @values.push_unique(value)
+}
 
 pub fn Value.kind(self) -> Kind {
   match self {

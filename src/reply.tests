@@ -6,7 +6,9 @@ const owner: Name = [['x']]
 
 // A TXT set with a string of each of these sizes.
 fn texts(sizes: [Int]) -> RecordSet {
-  RecordSet { kind: :txt, ttl: 9, values: sizes.map(size => :txt([List.filled(size, u8('t'))])) }
+  var set = RecordSet(9, :txt([List.filled(sizes[0], u8('t'))]))
+  for size in sizes[1..] { set.add(9, :txt([List.filled(size, u8('t'))])) }
+  set
 }
 
 fn encoded(answers: [RecordSet], authority: [RecordSet] = []) -> List<u8> {

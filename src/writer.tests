@@ -27,8 +27,8 @@ test "30 addresses fit in 512 bytes, thanks to compression, and 31 don't" {
 
 test "nothing points into a set that was taken back" {
   name: Name = [['x']]
-  large = RecordSet { kind: :txt, ttl: 0, values: [:txt([List.filled(255, u8(0))])] }
-  small = RecordSet { kind: :a, ttl: 0, values: [:a(0)] }
+  large = RecordSet(0, :txt([List.filled(255, u8(0))]))
+  small = RecordSet(0, :a(0))
   var writer = Writer.new(271, none)
   expect not writer.try_set(NamedSet { owner: name, set: large })
   expect writer.try_set(NamedSet { owner: name, set: small })

@@ -1,6 +1,6 @@
 // The records for one domain, and the search for a name among them.
 import ./name { Label, Name, is_within }
-import ./record { Record, RecordSet, Seconds, Soa }
+import ./record { Record, RecordSet, Seconds, Soa, Value }
 
 const wildcard_label: Label = ['*']
 
@@ -16,6 +16,14 @@ pub type Zone {
   claim every name, _ in @nodes {
     every start in 0..=name.size { @nodes.has(name[start..]) }
   }
+
+  claim every _, sets in @nodes { is_well_grouped(sets) }
+
+  // A negative answer has the apex's own SOA, and isn't remembered for longer than that allows.
+  claim @nodes.get(@apex) is some([soa_set, ..])
+    and soa_set.values is [:soa(soa)]
+    and @negative_soa.values == soa_set.values
+    and @negative_soa.ttl == min(soa_set.ttl, soa.negative_ttl)
 
 // Why a record can't be added.
 pub table Conflict | message: Str {
@@ -34,6 +42,39 @@ pub spec fn Zone.has(self, name: [Label]) -> Bool { @nodes.has(name) }
 
 pub spec fn Zone.own_sets(self, name: [Label]) -> [RecordSet] { @nodes.get(name) else [] }
 
+// Whether a name has one set of each kind at most, and nothing beside an alias.
+pub spec fn is_well_grouped(sets: [RecordSet]) -> Bool {
+  every i, set in sets {
+    (set.kind != :cname or (sets.size == 1 and set.values.size == 1))
+      and every earlier in 0..i { sets[earlier].kind != set.kind }
+  }
+}
+
+spec fn holds(sets: [RecordSet], value: Value) -> Bool {
+  any set in sets { set.values.has(value) }
+}
+
+// Whether the value would put an alias and some other record on one name.
+spec fn clashes(sets: [RecordSet], value: Value) -> Bool {
+  not holds(sets, value) and any set in sets { set.kind == :cname or value is :cname(_) }
+}
+
+// Whether `after` is `before` with the record in the set of its kind, and no other change.
+spec fn is_added(record: Record, before: [RecordSet], after: [RecordSet]) -> Bool {
+  kind = record.value.kind()
+  at = before.find_where(set => set.kind == kind)
+    else return after.size == before.size + 1
+      and after[..before.size] == before
+      and after[before.size].ttl == record.ttl
+      and after[before.size].values == [record.value]
+
+  values = before[at].values
+  after.size == before.size
+    and after == before.with_item_at(at, after[at])
+    and after[at].ttl == min(before[at].ttl, record.ttl)
+    and after[at].values == if values.has(record.value) { values } else { values + [record.value] }
+}
+
 // Whether the zone has NS records for a subdomain that the name is within.
 pub spec fn Zone.delegates(self, name: [Label]) -> Bool {
   any start in 0..name.size - @apex.size {
@@ -42,14 +83,28 @@ pub spec fn Zone.delegates(self, name: [Label]) -> Bool {
 }
 
 pub fn Zone.new(apex: Name, ttl: Seconds, soa: Soa) -> Zone {
-  claim result.apex == apex and result.has(apex)
+  claim result.apex == apex
+  claim every name: Name { result.has(name) == is_within(apex, name) }
+  claim result.own_sets(apex) is [set]
+    and set.ttl == ttl
+    and set.values is [:soa(held)]
+    and held == soa
+  claim every name: Name { name == apex or result.own_sets(name).is_empty() }
 
-  set = RecordSet { kind: :soa, ttl, values: [:soa(Box.of(soa))] }
-  negative_soa = RecordSet { ..set, ttl: min(ttl, soa.negative_ttl) }
-  var zone = Zone { apex, negative_soa, nodes: Map() }
-  zone.add_name(apex)
-  zone.nodes[apex] = [set]
-  zone
+  var nodes = Map<Name, List<RecordSet>>()
+  for start in reverse 1..apex.size + 1 {
+    invariant every other: Name {
+      nodes.has(other) == (is_within(apex, other) and other.size <= apex.size - start)
+    }
+
+    invariant every _, sets in nodes { sets.is_empty() }
+
+    nodes[apex[start..]] = []
+  }
+
+  nodes[apex] = [RecordSet(ttl, :soa(Box.of(soa)))]
+  negative_soa = RecordSet(min(ttl, soa.negative_ttl), :soa(Box.of(soa)))
+  Zone { apex, negative_soa, nodes }
 }
 
 proof fn has_ancestors(zone: Zone, name: [Label]) {
@@ -62,10 +117,15 @@ pub fn Zone.add_name(edit self, name: [Label]) {
   claim terminates
   claim every other: Name {
     @has(other) == ((old self).has(other) or is_within(name, other))
+      and @own_sets(other) == (old self).own_sets(other)
   }
 
   var missing = 0
-  while missing <= name.size and not @nodes.has(name[missing..]) { missing += 1 }
+  while missing <= name.size and not @nodes.has(name[missing..]) {
+    invariant every start in 0..missing { not @nodes.has(name[start..]) }
+
+    missing += 1
+  }
 
   if missing <= name.size {
     proof has_ancestors(self, name[missing..])
@@ -77,11 +137,14 @@ pub fn Zone.add_name(edit self, name: [Label]) {
         == ((old @nodes).has(other) or (is_within(name, other) and other.size <= name.size - start))
     }
 
+    invariant every other: Name {
+      (@nodes.get(other) else []) == ((old @nodes).get(other) else [])
+    }
+
     @nodes[name[start..]] = []
   }
 }
 
-// A repeated record counts once, and a set has the lowest of its TTLs (RFC 2181, section 5).
 pub fn Zone.add(edit self, record: Record) fails Conflict {
   // The record's name and its ancestors now exist, and no other name appears or disappears.
   claim if succeeds {
@@ -90,20 +153,46 @@ pub fn Zone.add(edit self, record: Record) fails Conflict {
     }
   }
 
+  // The record joins its name's set of that kind, and every other record stays as it was.
+  claim if succeeds {
+    is_added(record, (old self).own_sets(record.owner), @own_sets(record.owner))
+  }
+
+  claim every other: Name {
+    other == record.owner or @own_sets(other) == (old self).own_sets(other)
+  }
+
+  claim if fails { identical(self, old self) }
+  claim succeeds == (old self).accepts(record)
+
   if @conflict(record) is some(conflict) { fail conflict }
 
   @add_name(record.owner)
-  edit sets = @nodes[record.owner]
+  add_to_sets(edit @nodes[record.owner], record)
+}
+
+fn add_to_sets(edit sets: List<RecordSet>, record: Record) {
+  proved require is_well_grouped(sets) and not clashes(sets, record.value)
+  claim is_well_grouped(sets) and is_added(record, old sets, sets)
+
   kind = record.value.kind()
-  if edit sets.first_where(set => set.kind == kind) is some(set) {
-    set.ttl = min(set.ttl, record.ttl)
-    set.values.push_unique(record.value)
+  if sets.find_where(set => set.kind == kind) is some(at) {
+    sets[at].add(record.ttl, record.value)
   } else {
-    sets.push(RecordSet { kind, ttl: record.ttl, values: [record.value] })
+    sets.push(RecordSet(record.ttl, record.value))
   }
 }
 
+spec fn Zone.accepts(self, record: Record) -> Bool {
+  is_within(record.owner, @apex)
+    and record.value is not :soa(_)
+    and (record.value is not :ns(_) or record.owner.first() != wildcard_label)
+    and not clashes(@own_sets(record.owner), record.value)
+}
+
 fn Zone.conflict(self, record: Record) -> Conflict? {
+  claim (result is none) == @accepts(record)
+
   if not is_within(record.owner, @apex) { return :outside_zone }
   if record.value is :soa(_) { return :second_soa }
   if record.value is :ns(_) and record.owner.first() == wildcard_label { return :wildcard_ns }
