@@ -82,6 +82,31 @@ pub spec fn Zone.delegates(self, name: [Label]) -> Bool {
   }
 }
 
+// Whether the name is the top of a delegated subdomain, and isn't hidden by a larger one.
+pub spec fn Zone.is_cut(self, name: [Label]) -> Bool {
+  name.size > 0 and @delegates(name) and not @delegates(name[1..])
+}
+
+// Whether these are the NS records that a caller who asks about the name is referred to.
+pub spec fn Zone.refers(self, name: [Label], domain: [Label], servers: RecordSet) -> Bool {
+  is_within(name, domain)
+    and @is_cut(domain)
+    and servers.kind == :ns
+    and @own_sets(domain).has(servers)
+}
+
+// A name's own sets if it exists, or else those of the wildcard that covers it, if there is one.
+pub spec fn Zone.sets_for(self, name: [Label]) -> [RecordSet]? {
+  if @has(name) { @own_sets(name) } else { @wildcard_sets(name) }
+}
+
+spec fn Zone.wildcard_sets(self, name: [Label]) -> [RecordSet]? {
+  if name.is_empty() { return none }
+  parent = name[1..]
+  if not @has(parent) { return @wildcard_sets(parent) }
+  try @nodes.get([wildcard_label] + parent)
+}
+
 pub fn Zone.new(apex: Name, ttl: Seconds, soa: Soa) -> Zone {
   claim result.apex == apex
   claim every name: Name { result.has(name) == is_within(apex, name) }
@@ -208,6 +233,11 @@ fn Zone.conflict(self, record: Record) -> Conflict? {
 // `name` has to be within the zone.
 pub fn Zone.search(self, name: [Label]) -> Search {
   claim (result is :delegated(_)) == @delegates(name)
+  claim match result {
+    :exact(sets) | :wildcard(sets) => @sets_for(name) == some(sets) and is_well_grouped(sets)
+    :delegated(delegation) => @refers(name, delegation.domain, delegation.servers)
+    :missing => @sets_for(name) is none
+  }
 
   // A name that exists gets its own records. It's never missing, and never gets a wildcard's.
   claim if @has(name) and not @delegates(name) {
@@ -243,6 +273,7 @@ fn Zone.delegation_for(self, name: [Label]) -> Delegation? {
 fn Zone.wildcard_for(self, name: [Label]) -> [RecordSet]? {
   for start in 1..name.size + 1 {
     invariant every closer in 1..start { not @has(name[closer..]) }
+    invariant @wildcard_sets(name) == @wildcard_sets(name[start - 1..])
 
     if @nodes.has(name[start..]) { return try @nodes.get([wildcard_label] + name[start..]) }
   }
