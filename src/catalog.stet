@@ -66,6 +66,12 @@ pub fn Catalog.add(edit self, take zone: Zone) -> Bool {
   true
 }
 
+pub proof fn Catalog.same_zone_as_parent(self, name: [Label]) {
+  claim if @zone_for(name) is some(zone) and name.size > zone.apex.size {
+    identical(@zone_for(name[1..]), @zone_for(name))
+  }
+}
+
 // Of the zones that the name is within, returns the one that's closest to it.
 pub fn Catalog.zone_for(self, name: [Label]) -> read Zone? {
   from self

@@ -3,8 +3,12 @@ import ./catalog { Catalog }
 import ./name { Label, Name, is_within }
 import ./record { Kind, RecordSet }
 import ./reply { Reply, max_size }
+import ./rules {
+  concludes, final_name, includes, is_answered, is_chain, is_referral, is_rightful, is_wanted,
+  has_no_repeats, is_ours, is_referred, must_refer, leads_to, too_many, zone_above,
+}
 import ./writer { NamedSet, record_count }
-import ./zone { Delegation, Zone }
+import ./zone { Delegation, Zone, is_well_grouped }
 
 const ds_type: u16 = 43
 const any_type: u16 = 255
@@ -12,28 +16,6 @@ const any_type: u16 = 255
 // A record takes 12 bytes at least, so a reply with this many is sure to be truncated, and looking
 // for more couldn't change it.
 const max_records = max_size / 12
-
-// Whether the set is ours to give under that name: the name isn't delegated, and if it exists, the
-// set is its own and not a wildcard's.
-spec fn is_rightful(catalog: Catalog, named: NamedSet) -> Bool {
-  zone = catalog.zone_for(named.owner) else return false
-  not zone.delegates(named.owner)
-    and (not zone.has(named.owner) or zone.own_sets(named.owner).has(named.set))
-}
-
-// Whether the answers include the name's own records of that type, unless it's delegated.
-spec fn is_answered(catalog: Catalog, name: [Label], type_code: u16, answers: [NamedSet]) -> Bool {
-  zone = catalog.zone_for(name) else return true
-  zone.delegates(name) or every set in zone.own_sets(name) {
-    set.kind.code != type_code or answers.any(named => named.set == set)
-  }
-}
-
-// Whether `end` is the target of the last of these aliases, or `name` itself if there are none.
-spec fn leads_to(name: [Label], aliases: [NamedSet], end: [Label]) -> Bool {
-  last = aliases.last() else return end == name
-  last.set.values.first() is some(:cname(target)) and target == end
-}
 
 pub fn answer(catalog: Catalog, name: [Label], type_code: u16) -> Reply {
   // "No such name" is never said of a name that exists, whether it was asked for or is a target.
@@ -48,12 +30,16 @@ pub fn answer(catalog: Catalog, name: [Label], type_code: u16) -> Reply {
   claim every named in result.answers { is_rightful(catalog, named) }
   claim is_answered(catalog, name, type_code, result.answers)
 
-  // A delegated name gets a referral.
-  claim if catalog.zone_for(name) is some(zone) and zone.delegates(name) and type_code != ds_type {
-    result.status == :no_error
-      and not result.is_authoritative
-      and result.authority.any(named => named.set.kind == :ns)
+  // A delegated name gets a referral, whether it was asked for or is a target.
+  claim is_referred(catalog, name, type_code, result)
+  claim if catalog.zone_for(name) is some(zone) and must_refer(zone, name, type_code) {
+    result.answers.is_empty() and is_referral(result, zone, name)
   }
+
+  claim is_chain(catalog, name, type_code, result.answers) and has_no_repeats(result.answers)
+  claim result.answers.size >= too_many
+    or concludes(catalog, final_name(name, type_code, result.answers), type_code, result)
+  claim result.is_authoritative == is_ours(catalog, name, type_code)
 
   if catalog.zone_for(name) is none { return Reply { status: :refused } }
 
@@ -62,6 +48,14 @@ pub fn answer(catalog: Catalog, name: [Label], type_code: u16) -> Reply {
     invariant reply.answers.size == step and leads_to(name, reply.answers, current)
     invariant step == 0 or is_answered(catalog, name, type_code, reply.answers)
     invariant step == 0 or (catalog.zone_for(name) is some(first) and not first.delegates(name))
+    invariant is_chain(catalog, name, type_code, reply.answers)
+    invariant has_no_repeats(reply.answers)
+    invariant current == final_name(name, type_code, reply.answers)
+    invariant every named in reply.answers {
+      named.owner != current and not is_wanted(named.set, type_code)
+    }
+
+    proof catalog.same_zone_as_parent(current)
 
     // A validating resolver asks for a subdomain's DS records to learn whether it's signed. Our
     // zones have none, but it's for the parent to say so (RFC 4035, section 3.1.4.1).
@@ -96,6 +90,8 @@ pub fn answer(catalog: Catalog, name: [Label], type_code: u16) -> Reply {
 
 // If another zone begins at this name, whether or not it's ours, returns our zone that ends there.
 fn parent_zone(catalog: Catalog, name: [Label]) -> read Zone? {
+  claim identical(result, zone_above(catalog, name))
+
   parent = try catalog.zone_for(try name.slice(1, name.size))
   is_boundary = if parent.search(name) is :delegated(delegation) {
     delegation.domain == name
@@ -110,7 +106,9 @@ fn parent_zone(catalog: Catalog, name: [Label]) -> read Zone? {
 fn referral(catalog: Catalog, take aliases: List<NamedSet>, delegation: Delegation) -> Reply {
   claim result.status == :no_error and result.is_authoritative == (aliases.size > 0)
   claim identical(result.answers, aliases)
-    and result.authority.any(named => named.set == delegation.servers)
+  claim result.authority is [servers]
+    and servers.owner == delegation.domain
+    and servers.set == delegation.servers
 
   var reply = Reply {
     status: :no_error,
@@ -172,13 +170,20 @@ fn alias_target(sets: [RecordSet]) -> [Label]? {
 }
 
 fn sets_of_type(owner: [Label], sets: [RecordSet], type_code: u16) -> List<NamedSet> {
-  claim every named in result { named.owner == owner and sets.has(named.set) }
-  claim every set in sets {
-    set.kind.code != type_code or result.any(named => named.set == set)
+  claim every named in result {
+    named.owner == owner and sets.has(named.set) and is_wanted(named.set, type_code)
   }
 
+  claim every set in sets {
+    not is_wanted(set, type_code) or includes(result, owner, set)
+  }
+
+  claim if is_well_grouped(sets) { has_no_repeats(result) }
+
   var wanted = List<NamedSet>()
-  for set in sets {
+  for at, set in sets {
+    invariant every named in wanted { sets[..at].has(named.set) }
+
     if type_code == any_type or type_code == set.kind.code { wanted.push(NamedSet { owner, set }) }
   }
 

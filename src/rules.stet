@@ -1,0 +1,156 @@
+// What makes a reply right, for the claims on `lookup.answer` and `responder.respond`. None of this
+// is run, and it mustn't call the code in lookup.stet.
+import ./catalog { Catalog }
+import ./name { Label, Name, is_within }
+import ./record { RecordSet }
+import ./reply { Reply, Status }
+import ./writer { NamedSet, record_count }
+import ./zone { Zone }
+
+const ds_type: u16 = 43
+const any_type: u16 = 255
+
+// No reply has room for this many records.
+pub const too_many = 341
+
+// ## What must never happen
+
+// Whether the set is ours to give under that name: the name isn't delegated, and if it exists, the
+// set is its own and not a wildcard's.
+pub spec fn is_rightful(catalog: Catalog, named: NamedSet) -> Bool {
+  zone = catalog.zone_for(named.owner) else return false
+  not zone.delegates(named.owner)
+    and (not zone.has(named.owner) or zone.own_sets(named.owner).has(named.set))
+}
+
+// Whether the answers include the name's own records of that type, unless it's delegated.
+pub spec fn is_answered(
+  catalog: Catalog,
+  name: [Label],
+  type_code: u16,
+  answers: [NamedSet],
+) -> Bool {
+  zone = catalog.zone_for(name) else return true
+  zone.delegates(name) or every set in zone.own_sets(name) {
+    set.kind.code != type_code or answers.any(named => named.set == set)
+  }
+}
+
+// Whether `end` is the target of the last of these aliases, or `name` itself if there are none.
+pub spec fn leads_to(name: [Label], aliases: [NamedSet], end: [Label]) -> Bool {
+  last = aliases.last() else return end == name
+  last.set.values.first() is some(:cname(target)) and target == end
+}
+
+// Only a DS query for the very top of a delegated subdomain is the parent's to answer.
+pub spec fn must_refer(zone: Zone, name: [Label], type_code: u16) -> Bool {
+  zone.delegates(name) and (type_code != ds_type or not zone.is_cut(name))
+}
+
+// Whether the reply is a referral, if its aliases lead into a delegated subdomain.
+pub spec fn is_referred(catalog: Catalog, name: [Label], type_code: u16, reply: Reply) -> Bool {
+  end = final_name(name, type_code, reply.answers)
+  zone = catalog.zone_for(end) else return true
+  reply.answers.size >= too_many
+    or not must_refer(zone, end, type_code)
+    or is_referral(reply, zone, end)
+}
+
+pub spec fn has_no_repeats(section: [NamedSet]) -> Bool {
+  every i, named in section {
+    every earlier in 0..i {
+      section[earlier].owner != named.owner or section[earlier].set.kind != named.set.kind
+    }
+  }
+}
+
+// ## What a reply has to say
+
+pub spec fn is_wanted(set: RecordSet, type_code: u16) -> Bool {
+  type_code == any_type or type_code == set.kind.code
+}
+
+// Whether we're the authority on the question.
+pub spec fn is_ours(catalog: Catalog, name: [Label], type_code: u16) -> Bool {
+  catalog.zone_for(name) is some(zone) and not must_refer(zone, name, type_code)
+}
+
+// The name that's left to answer for after these sets.
+pub spec fn final_name(name: [Label], type_code: u16, answers: [NamedSet]) -> [Label] {
+  last = answers.last() else return name
+  if not is_wanted(last.set, type_code) and last.set.values[0] is :cname(target) {
+    target
+  } else {
+    last.owner
+  }
+}
+
+// Whether each answer is a set of the name that those before it lead to, from the name itself or
+// its wildcard, and is an alias or of the type that was asked for.
+pub spec fn is_chain(catalog: Catalog, name: [Label], type_code: u16, answers: [NamedSet]) -> Bool {
+  every i, named in answers {
+    named.owner == final_name(name, type_code, answers[..i])
+      and catalog.zone_for(named.owner)?.sets_for(named.owner) is some(sets)
+      and sets.has(named.set)
+      and (is_wanted(named.set, type_code) or named.set.kind == :cname)
+  }
+}
+
+// Whether the reply says the right thing about `end`, which is where its aliases lead.
+pub spec fn concludes(catalog: Catalog, end: [Label], type_code: u16, reply: Reply) -> Bool {
+  if reply.answers.any(named => named.owner == end and not is_wanted(named.set, type_code)) {
+    return is_bare(reply, :server_failure)
+  }
+
+  if type_code == ds_type and zone_above(catalog, end) is some(parent) {
+    return is_negative(reply, :no_error, parent)
+  }
+
+  zone = catalog.zone_for(end)
+    else return is_bare(reply, if reply.answers.is_empty() { :refused } else { :no_error })
+  if zone.delegates(end) { return is_referral(reply, zone, end) }
+
+  sets = zone.sets_for(end) else return is_negative(reply, :no_such_name, zone)
+  if not sets.any(set => is_wanted(set, type_code)) {
+    return is_negative(reply, :no_error, zone) and not sets.any(set => set.kind == :cname)
+  }
+
+  is_bare(reply, :no_error) and every set in sets {
+    not is_wanted(set, type_code) or includes(reply.answers, end, set)
+  }
+}
+
+pub spec fn includes(section: [NamedSet], owner: [Label], set: RecordSet) -> Bool {
+  section.any(named => named.owner == owner and named.set == set)
+}
+
+// Our zone that answers for the name's parent, if the name itself is in another zone.
+pub spec fn zone_above(catalog: Catalog, name: [Label]) -> read Zone? {
+  if name.is_empty() { return none }
+  parent = try catalog.zone_for(name[1..])
+  is_apex = catalog.zone_for(name) is some(zone) and zone.apex == name
+  if not parent.delegates(name[1..]) and (is_apex or parent.delegates(name)) {
+    parent
+  } else {
+    none
+  }
+}
+
+spec fn is_bare(reply: Reply, status: Status) -> Bool {
+  reply.status == status and reply.authority.is_empty()
+}
+
+spec fn is_negative(reply: Reply, status: Status, zone: Zone) -> Bool {
+  reply.status == status
+    and reply.authority is [soa]
+    and soa.owner == zone.apex
+    and soa.set == zone.negative_soa
+}
+
+// The authoritative flag is about the name that was asked for, which is ours only if it's an alias.
+pub spec fn is_referral(reply: Reply, zone: Zone, name: [Label]) -> Bool {
+  reply.status == :no_error
+    and reply.is_authoritative == (reply.answers.size > 0)
+    and reply.authority is [servers]
+    and zone.refers(name, servers.owner, servers.set)
+}
