@@ -4,8 +4,9 @@ import ./name { Label, Name, is_within }
 import ./record { Kind, RecordSet }
 import ./reply { Reply, max_size }
 import ./rules {
-  concludes, final_name, includes, is_answered, is_chain, is_referral, is_rightful, is_wanted,
-  has_no_repeats, is_ours, is_referred, must_refer, leads_to, too_many, zone_above,
+  are_addresses, has_glue, concludes, final_name, includes, is_answered, is_chain, is_referral,
+  is_rightful, is_wanted, has_no_repeats, is_ours, is_referred, must_refer, leads_to, too_many,
+  zone_above,
 }
 import ./writer { NamedSet, record_count }
 import ./zone { Delegation, Zone, is_well_grouped }
@@ -40,6 +41,13 @@ pub fn answer(catalog: Catalog, name: [Label], type_code: u16) -> Reply {
   claim result.answers.size >= too_many
     or concludes(catalog, final_name(name, type_code, result.answers), type_code, result)
   claim result.is_authoritative == is_ours(catalog, name, type_code)
+
+  // The additional section only has true addresses, and a referral has all that it needs.
+  claim are_addresses(catalog, result.glue) and are_addresses(catalog, result.extras)
+  claim every servers in result.authority {
+    servers.set.values.size >= too_many
+      or has_glue(catalog, servers.owner, servers.set.values, result.glue)
+  }
 
   if catalog.zone_for(name) is none { return Reply { status: :refused } }
 
@@ -109,6 +117,13 @@ fn referral(catalog: Catalog, take aliases: List<NamedSet>, delegation: Delegati
   claim result.authority is [servers]
     and servers.owner == delegation.domain
     and servers.set == delegation.servers
+  claim are_addresses(catalog, result.glue) and are_addresses(catalog, result.extras)
+  claim has_glue(
+    catalog,
+    delegation.domain,
+    delegation.servers.values.first_items(too_many),
+    result.glue,
+  )
 
   var reply = Reply {
     status: :no_error,
@@ -118,7 +133,10 @@ fn referral(catalog: Catalog, take aliases: List<NamedSet>, delegation: Delegati
   }
 
   // A caller has no other way to find a server that's inside the subdomain (RFC 9471).
-  for value in delegation.servers.values.first_items(max_records) {
+  for at, value in delegation.servers.values.first_items(max_records) {
+    invariant are_addresses(catalog, reply.glue) and are_addresses(catalog, reply.extras)
+    invariant has_glue(catalog, delegation.domain, delegation.servers.values[..at], reply.glue)
+
     host = value.host() else continue
     addresses = addresses_of(catalog, host, may_use_glue: true)
     if is_within(host, delegation.domain) {
@@ -133,6 +151,8 @@ fn referral(catalog: Catalog, take aliases: List<NamedSet>, delegation: Delegati
 
 // The addresses of the hosts that the answers name, which save the caller another query.
 fn helpful_addresses(catalog: Catalog, take answers: List<NamedSet>) -> List<NamedSet> {
+  claim are_addresses(catalog, result)
+
   var addresses = List<NamedSet>(), seen = Set<Name>()
   for answer in answers {
     if answer.set.kind is :a | :aaaa { _ = seen.add(copy answer.owner) }
@@ -154,6 +174,11 @@ fn helpful_addresses(catalog: Catalog, take answers: List<NamedSet>) -> List<Nam
 }
 
 fn addresses_of(catalog: Catalog, host: [Label], may_use_glue: Bool) -> List<NamedSet> {
+  claim are_addresses(catalog, result)
+  claim if may_use_glue {
+    every set in rules.addresses(catalog, host) { includes(result, host, set) }
+  }
+
   zone = catalog.zone_for(host) else return []
   sets = match zone.search(host) {
     :exact(own) | :wildcard(own) => own

@@ -2,7 +2,7 @@
 // is run, and it mustn't call the code in lookup.stet.
 import ./catalog { Catalog }
 import ./name { Label, Name, is_within }
-import ./record { RecordSet }
+import ./record { RecordSet, Value }
 import ./reply { Reply, Status }
 import ./writer { NamedSet, record_count }
 import ./zone { Zone }
@@ -153,4 +153,31 @@ pub spec fn is_referral(reply: Reply, zone: Zone, name: [Label]) -> Bool {
     and reply.is_authoritative == (reply.answers.size > 0)
     and reply.authority is [servers]
     and zone.refers(name, servers.owner, servers.set)
+}
+
+// ## Addresses
+
+// A host's A and AAAA sets. Below a delegation, those are the ones that the parent lists for it.
+pub spec fn addresses(catalog: Catalog, host: [Label]) -> [RecordSet] {
+  zone = catalog.zone_for(host) else return []
+  sets = if zone.delegates(host) { zone.own_sets(host) } else { zone.sets_for(host) else [] }
+  sets.filter(set => set.kind is :a | :aaaa)
+}
+
+pub spec fn are_addresses(catalog: Catalog, section: [NamedSet]) -> Bool {
+  every named in section { addresses(catalog, named.owner).has(named.set) }
+}
+
+// Whether the glue has every address of each of these servers that's inside the subdomain.
+pub spec fn has_glue(
+  catalog: Catalog,
+  domain: [Label],
+  servers: [Value],
+  glue: [NamedSet],
+) -> Bool {
+  every server in servers {
+    if server is :ns(host) and is_within(host, domain) {
+      every set in addresses(catalog, host) { includes(glue, host, set) }
+    }
+  }
 }
