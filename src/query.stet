@@ -1,6 +1,7 @@
 // Reads a query from a datagram (RFC 1035, section 4.1).
 import cursor { Cursor }
 import ./name { Label, Name, max_name_size }
+import ./wire { full_name_end, has_labels, labels_size }
 
 pub const header_size = 12
 pub const opt_type: u16 = 41
@@ -11,7 +12,18 @@ pub data Header { id: u16, flags: u16 }
 
 // `bytes` is the question as it arrived. A reply repeats it exactly, since callers vary the case of
 // its letters to detect forged replies.
-pub data Question { name: Name, type_code: u16, class: u16, bytes: QuestionBytes }
+pub type Question {
+  pub readonly name: Name,
+  pub readonly type_code: u16,
+  pub readonly class: u16,
+  pub readonly bytes: QuestionBytes,
+}
+  claim full_name_end(@bytes, 0, @name) == @bytes.size - 4
+  claim @bytes.be16(@bytes.size - 4) == @type_code and @bytes.be16(@bytes.size - 2) == @class
+  claim every label in @name {
+    every byte in label { byte == byte.lower_ascii() }
+  }
+
 pub type QuestionBytes = List<u8> where it.size <= max_name_size + 4
 
 // What a caller says about itself in an OPT record (RFC 6891). Its options are ignored.
@@ -27,6 +39,9 @@ pub fn Header.is_standard_query(self) -> Bool { (@flags >> 11) & 0xf == 0 }
 // Returns none for a datagram that must get no reply. That includes a response, since two servers
 // that replied to each other's replies would never stop.
 pub fn parse(datagram: [u8]) -> Query? {
+  claim if result is some(asked) { datagram.be16(0) == asked.header.id }
+  claim if result?.question is some(question) { appears_at(datagram, question.bytes, header_size) }
+
   if datagram.size < header_size { return none }
   header = Header { id: try datagram.be16(0), flags: try datagram.be16(2) }
   if header.flags & response_flag != 0 { return none }
@@ -39,6 +54,8 @@ pub fn parse(datagram: [u8]) -> Query? {
 // `bytes` begins with the header's four counts. `edns` keeps what was read even if this fails, so
 // that the error's reply doesn't look like one from a server without EDNS.
 fn read_sections(bytes: [u8], edit edns: Edns?) -> Question {
+  claim if succeeds { appears_at(bytes, result.bytes, 8) }
+
   var input = cursor.new(bytes)
   question_count = input.be16()
   other_count = Int(input.be16()) + input.be16()
@@ -60,9 +77,18 @@ fn read_sections(bytes: [u8], edit edns: Edns?) -> Question {
 
 // The name can't be compressed, since there's no earlier one for it to point to.
 fn read_question(edit input: Cursor) -> Question {
+  claim if succeeds { (old input.rest).starts_with(result.bytes) }
+
   start = input.rest
   var name = Name()
   loop {
+    invariant start.ends_with(input.rest)
+    invariant every label in name {
+      every byte in label { byte == byte.lower_ascii() }
+    }
+
+    invariant has_labels(start, 0, name) and labels_size(name) == start.size - input.rest.size
+
     size = input.u8()
     if size == 0 { break }
     name.push(Label.of(input.bytes(size).lower_ascii()) else fail Malformed {})
