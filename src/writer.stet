@@ -2,6 +2,7 @@
 import ./name { Label, Name }
 import ./query { Question, header_size }
 import ./record { RecordSet, Value, internet_class }
+import ./wire { full_name_end, full_name_has_endings, labels_size, name_end }
 
 // There's room for a header and the longest question, and a pointer's 14 bits reach everywhere.
 pub type Limit = Int where 271 <= it <= 0x4000
@@ -17,6 +18,37 @@ pub type Writer {
   pub readonly is_truncated: Bool = false,
   offsets: Map<Name, u16> = Map(),  // where each name that can be pointed to is in the reply
 }
+  claim every _, offset in @offsets {
+    header_size <= offset < min(@limit, header_size + @body.size)
+  }
+
+// The claims about bytes hold of every message that the body could become part of. That way, they
+// aren't disturbed by what's written later, such as the header or a record's length.
+
+// Whether the message has what's in the body, from position `start` of the body on.
+pub spec fn Writer.is_in(self, message: [u8], start: Int) -> Bool {
+  header_size + @body.size <= message.size
+    and every i in max(start, 0)..@body.size { message[header_size + i] == @body[i] }
+}
+
+pub spec fn Writer.end(self) -> Int { header_size + @body.size }
+
+// Whether a pointer to any name that's remembered would lead to that name in the message.
+pub spec fn Writer.points_right(self, message: [u8]) -> Bool {
+  every name, offset in @offsets { name_end(message, offset, name) is not none }
+}
+
+// Whether the message has all that was written since `before`, whose pointers were right.
+pub spec fn Writer.continues(self, before: Writer, message: [u8]) -> Bool {
+  @is_in(message, before.body.size) and before.points_right(message)
+}
+
+// Whether cutting the body back would leave only names that `before` had.
+spec fn Writer.extends(self, before: Writer) -> Bool {
+  @body.starts_with(before.body) and every name, offset in @offsets {
+    offset >= before.end() or before.offsets.get(name) == offset
+  }
+}
 
 pub spec fn Writer.fits(self) -> Bool { header_size + @body.size <= @limit }
 
@@ -29,16 +61,28 @@ pub spec fn is_whole_sets(count: Int, sets: [NamedSet]) -> Bool {
 
 pub fn Writer.new(limit: Limit, question: Question?) -> Writer {
   claim result.fits() and result.limit == limit and not result.is_truncated
+  claim result.body == (question?.bytes else [])
+  claim every message: List<u8> { not result.is_in(message, 0) or result.points_right(message) }
 
-  var writer = Writer { limit }
-  asked = question else return writer
-  var offset = header_size
+  asked = question else return Writer { limit }
+  var writer = Writer { limit, body: asked.bytes }, offset = header_size
   for start, label in asked.name {
+    invariant offset == header_size + labels_size(asked.name[..start])
+    invariant every message: List<u8> {
+      not writer.is_in(message, 0) or writer.points_right(message)
+    }
+
+    prove every message: List<u8> {
+      if writer.is_in(message, 0) { name_end(message, offset, asked.name[start..]) is not none }
+    } by {
+      prove full_name_end(message, header_size, asked.name) is not none
+      full_name_has_endings(message, header_size, asked.name, start)
+    }
+
     writer.remember(asked.name[start..], offset)
     offset += 1 + label.size
   }
 
-  writer.body.extend(asked.bytes)
   writer
 }
 
@@ -152,12 +196,30 @@ fn Writer.put_value(edit self, value: Value) {
 
 // Writes labels until the rest of the name is already in the reply, and then points to that.
 fn Writer.put_name(edit self, name: [Label]) {
-  claim @body.starts_with(old @body)
+  claim @extends(old self) and @body.size > old @body.size
+  claim every message: List<u8> {
+    if @continues(old self, message) {
+      @points_right(message) and name_end(message, (old self).end(), name) == @end()
+    }
+  }
 
   for start, label in name {
+    invariant @extends(old self)
+    invariant every ending, offset in @offsets {
+      ending.size > name.size - start or (old @offsets).get(ending) == offset
+    }
+
+    // If the rest of the name comes next, then all of it is there.
+    invariant every message: List<u8> {
+      if @continues(old self, message) and name_end(message, @end(), name[start..]) is some(end) {
+        @points_right(message) and name_end(message, (old self).end(), name) == end
+      }
+    }
+
     if @offsets.get(name[start..]) is some(offset) { return @body.put_be16(pointer_tag | offset) }
-    @remember(name[start..], header_size + @body.size)
+    offset = header_size + @body.size
     @put_string(label)
+    @remember(name[start..], offset)
   }
 
   @body.push(0)
@@ -165,6 +227,8 @@ fn Writer.put_name(edit self, name: [Label]) {
 
 // A name that's past the limit is about to be removed, so nothing needs to point to it.
 fn Writer.remember(edit self, name: [Label], offset: Size) {
+  proved require header_size <= offset < @end()
+
   if offset < @limit { @offsets[name] = u16(offset) }
 }
 
