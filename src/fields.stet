@@ -1,7 +1,7 @@
 // Reads the fields of one entry in a zone file: names, numbers, times and records' values.
 import addr
 import ./name { Label, Name, max_name_size, wire_size }
-import ./record { Kind, Seconds, ShortString, Soa, Value }
+import ./record { Kind, Seconds, ShortString, Soa, Strings, Value }
 import ./tokens { Entry, Mistake, Token, find_unescaped, unescape }
 
 const dot = ascii_set(".")
@@ -96,7 +96,7 @@ fn parse_seconds(text: [u8]) -> Seconds? {
 }
 
 // Reads all the remaining fields, of which there has to be one at least.
-fn Fields.strings(edit self) -> List<ShortString> {
+fn Fields.strings(edit self) -> Strings {
   if @rest.is_empty() { fail @mistake("a string is missing") }
   strings = @rest.map(token => {
     bytes = unescape(token.text) else fail @invalid(token.text, "escaped properly")

@@ -18,6 +18,7 @@ pub table Kind | code: u16 {
 
 pub type Seconds = u32 where it <= 0x7fff_ffff  // RFC 2181, section 8
 pub type ShortString = List<u8> where it.size <= 255
+pub type Strings = List<ShortString> where it.size >= 1
 
 pub data Soa {
   primary: Name,
@@ -36,7 +37,7 @@ pub type Value =
   | soa(Box<Soa>)
   | ptr(Name)
   | mx(preference: u16, host: Name)
-  | txt(List<ShortString>)
+  | txt(Strings)
   | aaaa(high: u64, low: u64)
   | srv(priority: u16, weight: u16, port: u16, host: Name)
 

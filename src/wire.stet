@@ -2,6 +2,7 @@
 // to expect at a position. One whose name has `end` returns where that ends, or none if something
 // else is there.
 import ./name { Label }
+import ./record { ShortString, Value }
 
 pub spec fn labels_size(labels: [Label]) -> Int {
   claim result >= 0
@@ -47,4 +48,42 @@ pub proof fn full_name_has_endings(message: [u8], at: Int, name: [Label], start:
     == full_name_end(message, at, name)
 
   if start < name.size { full_name_has_endings(message, at, name, start + 1) }
+}
+
+pub spec fn bytes_end(message: [u8], at: Int, bytes: [u8]) -> Int? {
+  if appears_at(message, bytes, at) { at + bytes.size } else { none }
+}
+
+spec fn be16(number: u16) -> [u8] { big_endian_bytes(number, 2) }
+spec fn be32(number: u32) -> [u8] { big_endian_bytes(number, 4) }
+
+pub spec fn strings_bytes(strings: [ShortString]) -> [u8] {
+  strings.flat_map(string => [u8(string.size)] + string)
+}
+
+pub spec fn value_end(message: [u8], at: Int, value: Value) -> Int? {
+  match value {
+    :a(bits) => bytes_end(message, at, be32(bits))
+    :aaaa(high, low) => bytes_end(message, at, big_endian_bytes(high, 8) + big_endian_bytes(low, 8))
+    :ns(name) | :cname(name) | :ptr(name) => name_end(message, at, name)
+    :mx(preference, host) => name_end(message, try bytes_end(message, at, be16(preference)), host)
+    :srv(priority, weight, port, host) => {
+      numbers = be16(priority) + be16(weight) + be16(port)
+      full_name_end(message, try bytes_end(message, at, numbers), host)
+    }
+    :txt(strings) => bytes_end(message, at, strings_bytes(strings))
+    :soa(soa) => {
+      names_end = try name_end(message, try name_end(message, at, soa.primary), soa.mailbox)
+      times = be32(soa.refresh) + be32(soa.retry) + be32(soa.expire) + be32(soa.negative_ttl)
+      bytes_end(message, names_end, be32(soa.serial) + times)
+    }
+  }
+}
+
+// A record is its name, type, class and TTL, and then its value's length and the value.
+pub spec fn record_end(message: [u8], at: Int, owner: [Label], ttl: u32, value: Value) -> Int? {
+  fields = be16(value.kind().code) + be16(1) + be32(ttl)
+  length_at = try bytes_end(message, try name_end(message, at, owner), fields)
+  end = try value_end(message, length_at + 2, value)
+  if (try message.be16(length_at)) == end - (length_at + 2) { end } else { none }
 }

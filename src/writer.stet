@@ -1,11 +1,16 @@
 // Writes the part of a reply that follows its header, within a limit on the reply's size.
 import ./name { Label, Name }
 import ./query { Question, header_size }
-import ./record { RecordSet, Value, internet_class }
-import ./wire { full_name_end, full_name_has_endings, labels_size, name_end }
+import ./record { RecordSet, Strings, Value, internet_class }
+import ./wire {
+  full_name_end, full_name_has_endings, labels_size, name_end, has_labels, record_end,
+  strings_bytes, value_end,
+}
 
 // There's room for a header and the longest question, and a pointer's 14 bits reach everywhere.
 pub type Limit = Int where 271 <= it <= 0x4000
+
+pub const min_record_size = 12  // the root's name, ten bytes of fields and one of value
 
 const pointer_tag: u16 = 0xc000
 
@@ -146,8 +151,15 @@ fn Writer.try_set(edit self, named: NamedSet) -> Bool {
 
 // Returns false if the record goes past the limit, and leaves it to the caller to remove it.
 fn Writer.try_record(edit self, named: NamedSet, value: Value) -> Bool {
+  proved require value.kind() == named.set.kind
   claim result == @fits()
-  claim @body.starts_with(old @body) and @body.size > old @body.size
+  claim @extends(old self) and @body.size >= old @body.size + min_record_size
+  claim every message: List<u8> {
+    if result and @continues(old self, message) {
+      @points_right(message)
+        and record_end(message, (old self).end(), named.owner, named.set.ttl, value) == @end()
+    }
+  }
 
   @put_name(named.owner)
   @body.put_be16(named.set.kind.code)
@@ -164,7 +176,12 @@ fn Writer.try_record(edit self, named: NamedSet, value: Value) -> Bool {
 }
 
 fn Writer.put_value(edit self, value: Value) {
-  claim @body.starts_with(old @body)
+  claim @extends(old self) and @body.size > old @body.size
+  claim every message: List<u8> {
+    if @continues(old self, message) {
+      @points_right(message) and value_end(message, (old self).end(), value) == @end()
+    }
+  }
 
   match value {
     :a(bits) => @body.put_be32(bits)
@@ -178,19 +195,50 @@ fn Writer.put_value(edit self, value: Value) {
       @put_name(host)
     }
     :srv(priority, weight, port, host) => {
-      for number in [priority, weight, port] { @body.put_be16(number) }
-
-      // This name mustn't be compressed (RFC 2782).
-      for label in host { @put_string(label) }
-      @body.push(0)
+      @body.put_be16(priority)
+      @body.put_be16(weight)
+      @body.put_be16(port)
+      @put_full_name(host)  // This name mustn't be compressed (RFC 2782).
     }
-    :txt(strings) => for string in strings { @put_string(string) }
+    :txt(strings) => @put_strings(strings)
     :soa(soa) => {
       @put_name(soa.primary)
       @put_name(soa.mailbox)
       @body.put_be32(soa.serial)
-      for time in [soa.refresh, soa.retry, soa.expire, soa.negative_ttl] { @body.put_be32(time) }
+      @body.put_be32(soa.refresh)
+      @body.put_be32(soa.retry)
+      @body.put_be32(soa.expire)
+      @body.put_be32(soa.negative_ttl)
     }
+  }
+}
+
+fn Writer.put_full_name(edit self, name: [Label]) {
+  claim @body.starts_with(old @body) and @body.size > old @body.size
+  claim every message: List<u8> {
+    if @is_in(message, old @body.size) { full_name_end(message, (old self).end(), name) == @end() }
+  }
+
+  for at, label in name {
+    invariant @body.starts_with(old @body)
+      and @body.size == old @body.size + labels_size(name[..at])
+    invariant every message: List<u8> {
+      if @is_in(message, old @body.size) { has_labels(message, (old self).end(), name[..at]) }
+    }
+
+    @put_string(label)
+  }
+
+  @body.push(0)
+}
+
+fn Writer.put_strings(edit self, strings: Strings) {
+  claim @body == old @body + strings_bytes(strings) and @body.size > old @body.size
+
+  for at, string in strings {
+    invariant @body == old @body + strings_bytes(strings[..at])
+
+    @put_string(string)
   }
 }
 
