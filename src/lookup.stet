@@ -1,14 +1,13 @@
 // Finds the records that answer a question (RFC 1034, section 4.3.2).
 import ./catalog { Catalog }
 import ./name { Label, Name, is_within }
-import ./record { Kind, RecordSet }
+import ./record { Kind, NamedSet, RecordSet, record_count }
 import ./reply { Reply, max_size }
 import ./rules {
   are_addresses, has_glue, concludes, final_name, includes, is_answered, is_chain, is_referral,
   is_rightful, is_wanted, has_no_repeats, is_ours, is_referred, must_refer, leads_to, too_many,
   zone_above,
 }
-import ./writer { NamedSet, record_count }
 import ./zone { Delegation, Zone, is_well_grouped }
 
 const ds_type: u16 = 43

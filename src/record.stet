@@ -89,3 +89,8 @@ pub fn Value.host(self) -> [Label]? {
     :a(_) | :aaaa(_, _) | :cname(_) | :soa(_) | :ptr(_) | :txt(_) => none
   }
 }
+
+// A set, with the name that it's sent under.
+pub data NamedSet { owner: [Label], set: read RecordSet }
+
+pub spec fn record_count(sets: [NamedSet]) -> Int { sets.sum(named => named.set.values.size) }

@@ -1,6 +1,7 @@
 // What a reply says, and how it's written as a datagram.
 import ./query { Edns, Query, opt_type }
-import ./writer { NamedSet, Writer, is_whole_sets, record_count }
+import ./record { NamedSet, record_count }
+import ./writer { Writer, is_whole_sets }
 
 pub table Status  | code: u16 {
   no_error        | 0

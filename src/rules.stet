@@ -2,9 +2,8 @@
 // is run, and it mustn't call the code in lookup.stet.
 import ./catalog { Catalog }
 import ./name { Label, Name, is_within }
-import ./record { RecordSet, Value }
+import ./record { NamedSet, RecordSet, Value }
 import ./reply { Reply, Status }
-import ./writer { NamedSet, record_count }
 import ./zone { Zone }
 
 const ds_type: u16 = 43

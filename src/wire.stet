@@ -2,7 +2,7 @@
 // to expect at a position. One whose name has `end` returns where that ends, or none if something
 // else is there.
 import ./name { Label }
-import ./record { ShortString, Value }
+import ./record { NamedSet, ShortString, Value }
 
 pub spec fn labels_size(labels: [Label]) -> Int {
   claim result >= 0
@@ -86,4 +86,38 @@ pub spec fn record_end(message: [u8], at: Int, owner: [Label], ttl: u32, value: 
   length_at = try bytes_end(message, try name_end(message, at, owner), fields)
   end = try value_end(message, length_at + 2, value)
   if (try message.be16(length_at)) == end - (length_at + 2) { end } else { none }
+}
+
+// The first `count` records of a set.
+pub spec fn records_end(message: [u8], at: Int, named: NamedSet, count: Int) -> Int? {
+  if count <= 0 { return at }
+  value = try named.set.values.get(count - 1)
+  record_end(
+    message,
+    try records_end(message, at, named, count - 1),
+    named.owner,
+    named.set.ttl,
+    value,
+  )
+}
+
+pub spec fn set_end(message: [u8], at: Int, named: NamedSet) -> Int? {
+  records_end(message, at, named, named.set.values.size)
+}
+
+// `count` records, which have to be the first few of these sets, with no part of the next.
+pub spec fn first_sets_end(message: [u8], at: Int, count: Int, sets: [NamedSet]) -> Int? {
+  if count == 0 { return at }
+  named = try sets.first()
+  first_sets_end(message, try set_end(message, at, named), count - named.set.values.size, sets[1..])
+}
+
+// Whether `at..end` has `count` records, which are some of these sets, each of them whole.
+pub spec fn has_some_sets(message: [u8], at: Int, end: Int, count: Int, sets: [NamedSet]) -> Bool {
+  named = sets.last() else return count == 0 and at == end
+  earlier = sets[..sets.size - 1]
+  has_some_sets(message, at, end, count, earlier) or any start in at..=end {
+    set_end(message, start, named) == end
+      and has_some_sets(message, at, start, count - named.set.values.size, earlier)
+  }
 }

@@ -1,10 +1,10 @@
 // Writes the part of a reply that follows its header, within a limit on the reply's size.
 import ./name { Label, Name }
 import ./query { Question, header_size }
-import ./record { RecordSet, Strings, Value, internet_class }
+import ./record { NamedSet, RecordSet, Strings, Value, internet_class, record_count }
 import ./wire {
-  full_name_end, full_name_has_endings, labels_size, name_end, has_labels, record_end,
-  strings_bytes, value_end,
+  first_sets_end, has_some_sets, records_end, set_end, full_name_end, full_name_has_endings,
+  labels_size, name_end, has_labels, record_end, strings_bytes, value_end,
 }
 
 // There's room for a header and the longest question, and a pointer's 14 bits reach everywhere.
@@ -13,9 +13,6 @@ pub type Limit = Int where 271 <= it <= 0x4000
 pub const min_record_size = 12  // the root's name, ten bytes of fields and one of value
 
 const pointer_tag: u16 = 0xc000
-
-// A set, with the name that it's sent under.
-pub data NamedSet { owner: [Label], set: read RecordSet }
 
 pub type Writer {
   pub readonly limit: Limit,
@@ -57,8 +54,6 @@ spec fn Writer.extends(self, before: Writer) -> Bool {
 
 pub spec fn Writer.fits(self) -> Bool { header_size + @body.size <= @limit }
 
-pub spec fn record_count(sets: [NamedSet]) -> Int { sets.sum(named => named.set.values.size) }
-
 // Whether `count` records are exactly the first few sets, with no part of the next.
 pub spec fn is_whole_sets(count: Int, sets: [NamedSet]) -> Bool {
   any kept in 0..=sets.size { count == record_count(sets[..kept]) }
@@ -95,12 +90,31 @@ pub fn Writer.new(limit: Limit, question: Question?) -> Writer {
 // truncated, and nothing more is added to it.
 pub fn Writer.add_required(edit self, sets: [NamedSet]) -> Int {
   proved require @fits()
-  claim @fits() and 0 <= result <= @body.size - old @body.size
+  claim @fits() and @body.starts_with(old @body)
+  claim 0 <= result * min_record_size <= @body.size - old @body.size
   claim is_whole_sets(result, sets)
   claim @is_truncated or (result == record_count(sets) and not old @is_truncated)
+  claim if old @is_truncated { result == 0 }
+  claim every message: List<u8> {
+    if @continues(old self, message) {
+      @points_right(message) and first_sets_end(message, (old self).end(), result, sets) == @end()
+    }
+  }
 
   var count = 0
-  for named in sets {
+  for at, named in sets {
+    invariant @body.starts_with(old @body)
+      and 0 <= count * min_record_size <= @body.size - old @body.size
+    invariant every message: List<u8> {
+      if @continues(old self, message) {
+        @points_right(message) and every total: Int {
+          total < count
+            or first_sets_end(message, (old self).end(), total, sets)
+              == first_sets_end(message, @end(), total - count, sets[at..])
+        }
+      }
+    }
+
     if @is_truncated or not @try_set(named) {
       @is_truncated = true
       break
@@ -115,12 +129,27 @@ pub fn Writer.add_required(edit self, sets: [NamedSet]) -> Int {
 // Adds each set that fits, and returns how many records those have.
 pub fn Writer.add_optional(edit self, sets: [NamedSet]) -> Int {
   proved require @fits()
-  claim @fits() and 0 <= result <= @body.size - old @body.size
+  claim @fits() and @body.starts_with(old @body)
+  claim 0 <= result <= @body.size - old @body.size
+  claim if @is_truncated { result == 0 }
+  claim every message: List<u8> {
+    if @continues(old self, message) {
+      has_some_sets(message, (old self).end(), @end(), result, sets)
+    }
+  }
 
   if @is_truncated { return 0 }
 
   var count = 0
-  for named in sets {
+  for at, named in sets {
+    invariant @body.starts_with(old @body)
+    invariant every message: List<u8> {
+      if @continues(old self, message) {
+        @points_right(message)
+          and has_some_sets(message, (old self).end(), @end(), count, sets[..at])
+      }
+    }
+
     if @try_set(named) { count += named.set.values.size }
   }
 
@@ -130,15 +159,28 @@ pub fn Writer.add_optional(edit self, sets: [NamedSet]) -> Int {
 // Adds the whole set, or else adds nothing and returns false.
 fn Writer.try_set(edit self, named: NamedSet) -> Bool {
   proved require @fits()
-  claim @fits()
+  claim @fits() and @body.starts_with(old @body)
   claim if result {
-    @body.size >= old @body.size + named.set.values.size
+    @body.size >= old @body.size + named.set.values.size * min_record_size
   } else {
     @body == old @body
   }
 
+  claim every message: List<u8> {
+    if @continues(old self, message) {
+      @points_right(message) and (not result or set_end(message, (old self).end(), named) == @end())
+    }
+  }
+
   start = @body.size
-  for value in named.set.values {
+  for at, value in named.set.values {
+    invariant @extends(old self) and @body.size >= start + at * min_record_size
+    invariant every message: List<u8> {
+      if @continues(old self, message) {
+        @points_right(message) and records_end(message, (old self).end(), named, at) == @end()
+      }
+    }
+
     if not @try_record(named, value) {
       @body.truncate(start)
       @offsets.retain((_, offset) => offset < header_size + start)
