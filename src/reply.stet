@@ -1,7 +1,8 @@
 // What a reply says, and how it's written as a datagram.
 import ./query { Edns, Query, opt_type }
 import ./record { NamedSet, record_count }
-import ./writer { Writer, is_whole_sets }
+import ./wire { bytes_end, first_sets_end, has_some_sets }
+import ./writer { Limit, Writer, is_whole_sets, min_record_size }
 
 pub table Status  | code: u16 {
   no_error        | 0
@@ -42,13 +43,83 @@ fn size_limit(query: Query) -> Int {
 
 // For the claims, these read a header as a caller does (RFC 1035, section 4.1.1).
 pub spec fn says_truncated(bytes: [u8]) -> Bool { (bytes.be16(2) else 0) / 512 % 2 == 1 }
-pub spec fn says_no_such_name(bytes: [u8]) -> Bool { (bytes.be16(2) else 0) % 16 == 3 }
+pub spec fn says_authoritative(bytes: [u8]) -> Bool { (bytes.be16(2) else 0) / 1024 % 2 == 1 }
+pub spec fn says_no_such_name(bytes: [u8]) -> Bool { code_in(bytes) == 3 }
+pub spec fn code_in(bytes: [u8]) -> Int { (bytes.be16(2) else 0) % 16 }
 pub spec fn answers_in(bytes: [u8]) -> Int { bytes.be16(6) else 0 }
-spec fn authority_in(bytes: [u8]) -> Int { bytes.be16(8) else 0 }
+pub spec fn authority_in(bytes: [u8]) -> Int { bytes.be16(8) else 0 }
 spec fn additional_in(bytes: [u8]) -> Int { bytes.be16(10) else 0 }
 
 pub spec fn is_acceptable(size: Int, query: Query) -> Bool {
   size <= 512 or (query.edns is some(edns) and size <= edns.max_size)
+}
+
+// Whether the header is that of a response to the query, with the reply's flag and code. Only a
+// missing alias changes the code.
+spec fn has_header(bytes: [u8], query: Query, reply: Reply) -> Bool {
+  is_cut_short = answers_in(bytes) < record_count(reply.answers)
+  status = if is_cut_short and reply.status == :no_such_name {
+    Status.no_error
+  } else {
+    reply.status
+  }
+
+  bytes.be16(0) == query.header.id
+    and (bytes.be16(2) else 0) >= 0x8000
+    and says_authoritative(bytes) == reply.is_authoritative
+    and code_in(bytes) == status.code % 16
+    and bytes.be16(4) == (if query.question is none { 0 } else { 1 })
+}
+
+// Whether the bytes from the header to `end` are the question, and then this many records in each
+// section. Those have to be whole sets from the reply, and the glue comes before any extras.
+spec fn has_sections(
+  bytes: [u8],
+  end: Int,
+  answers: Int,
+  authority: Int,
+  additional: Int,
+  query: Query,
+  reply: Reply,
+) -> Bool {
+  opaque
+
+  glue = min(additional, record_count(reply.glue))
+  bytes_end(bytes, 12, query.question?.bytes else []) is some(answers_at)
+    and first_sets_end(bytes, answers_at, answers, reply.answers) is some(authority_at)
+    and first_sets_end(bytes, authority_at, authority, reply.authority) is some(glue_at)
+    and first_sets_end(bytes, glue_at, glue, reply.glue) is some(extras_at)
+    and has_some_sets(bytes, extras_at, end, additional - glue, reply.extras)
+}
+
+// Whether the header is followed by the records that it counts, and nothing else. If the query had
+// an OPT record, the last of them is one.
+spec fn has_body(bytes: [u8], query: Query, reply: Reply) -> Bool {
+  opt_count = if query.edns is none { 0 } else { 1 }
+  end = bytes.size - opt_count * 11
+  has_sections(
+    bytes,
+    end,
+    answers_in(bytes),
+    authority_in(bytes),
+    additional_in(bytes) - opt_count,
+    query,
+    reply,
+  ) and (opt_count == 0 or (appears_at(bytes, [0, 0, 41], end) and bytes.be16(end + 9) == 0))
+}
+
+// Whether the header counts every record that's required.
+spec fn is_complete(bytes: [u8], query: Query, reply: Reply) -> Bool {
+  answers_in(bytes) == record_count(reply.answers)
+    and authority_in(bytes) == record_count(reply.authority)
+    and additional_in(bytes) >= record_count(reply.glue) + (if query.edns is none { 0 } else { 1 })
+}
+
+// Whether a caller who reads the bytes gets the reply, or else whole sets of it and is told so.
+pub spec fn conveys(bytes: [u8], query: Query, reply: Reply) -> Bool {
+  has_header(bytes, query, reply)
+    and has_body(bytes, query, reply)
+    and (says_truncated(bytes) or is_complete(bytes, query, reply))
 }
 
 pub fn encode(query: Query, reply: Reply) -> List<u8> {
@@ -57,12 +128,12 @@ pub fn encode(query: Query, reply: Reply) -> List<u8> {
   // No set is sent in part, and nothing that's required is left out without saying so.
   claim is_whole_sets(answers_in(result), reply.answers)
   claim is_whole_sets(authority_in(result), reply.authority)
-  claim if not says_truncated(result) {
-    answers_in(result) == record_count(reply.answers)
-      and authority_in(result) == record_count(reply.authority)
-      and additional_in(result)
-        >= record_count(reply.glue) + (if query.edns is none { 0 } else { 1 })
-  }
+  claim conveys(result, query, reply)
+
+  // This is why a search can stop at a few hundred records.
+  claim 12 + (answers_in(result) + authority_in(result)) * min_record_size
+    <= result.size
+    <= max_size
 
   // "No such name" never comes without the aliases that show which name is meant.
   claim if says_no_such_name(result) {
@@ -71,35 +142,99 @@ pub fn encode(query: Query, reply: Reply) -> List<u8> {
 
   // The OPT record comes last, and even a truncated reply has it.
   opt_count = if query.edns is none { 0 } else { 1 }
-  var writer = Writer.new(size_limit(query) - opt_count * opt_size, query.question)
-  answer_count = writer.add_required(reply.answers)
+  body = write_body(query, reply, size_limit(query) - opt_count * opt_size)
 
   // After aliases, "no such name" is about the last one's target. If any were left out, it would
   // seem to be about an alias, which does exist.
-  status = if writer.is_truncated and reply.status == :no_such_name {
+  status = if not body.has_all_answers and reply.status == :no_such_name {
     Status.no_error
   } else {
     reply.status
   }
 
-  authority_count = writer.add_required(reply.authority)
-  glue_count = writer.add_required(reply.glue)
-  extra_count = writer.add_optional(reply.extras)
-
-  var flags = response_flag | (query.header.flags & repeated_flags) | (status.code & 0xf)
-  if reply.is_authoritative { flags |= authoritative_flag }
-  if writer.is_truncated { flags |= truncated_flag }
-
   var bytes = List<u8>()
   bytes.put_be16(query.header.id)
-  bytes.put_be16(flags)
+  bytes.put_be16(flags_for(query, status, reply.is_authoritative, body.is_truncated))
   bytes.put_be16(if query.question is none { 0 } else { 1 })
-  bytes.put_be16(u16(answer_count))
-  bytes.put_be16(u16(authority_count))
-  bytes.put_be16(u16(glue_count + extra_count + opt_count))
-  bytes.extend(writer.body)
+  bytes.put_be16(u16(body.answer_count))
+  bytes.put_be16(u16(body.authority_count))
+  bytes.put_be16(u16(body.additional_count + opt_count))
+  bytes.extend(body.bytes)
   if query.edns is some(edns) { put_opt(edit bytes, edns, status) }
+
+  prove appears_at(bytes, body.bytes, 12)
+  prove answers_in(bytes) == body.answer_count
+    and authority_in(bytes) == body.authority_count
+    and additional_in(bytes) == body.additional_count + opt_count
+  prove says_truncated(bytes) == body.is_truncated
+  prove has_header(bytes, query, reply)
+  prove has_body(bytes, query, reply)
   bytes
+}
+
+// The question, and the records that fit after it.
+data Body {
+  bytes: List<u8>,
+  answer_count: Int,
+  authority_count: Int,
+  additional_count: Int,
+  has_all_answers: Bool,
+  is_truncated: Bool,
+}
+
+fn write_body(query: Query, reply: Reply, limit: Limit) -> Body {
+  claim 12 + result.bytes.size <= limit
+  claim result.answer_count >= 0
+    and result.authority_count >= 0
+    and 0 <= result.additional_count <= result.bytes.size
+  claim (result.answer_count + result.authority_count) * min_record_size <= result.bytes.size
+  claim is_whole_sets(result.answer_count, reply.answers)
+    and is_whole_sets(result.authority_count, reply.authority)
+  claim result.answer_count <= record_count(reply.answers)
+  claim result.has_all_answers == (result.answer_count == record_count(reply.answers))
+  claim result.is_truncated
+    or (result.has_all_answers
+      and result.authority_count == record_count(reply.authority)
+      and result.additional_count >= record_count(reply.glue))
+  claim every message: List<u8> {
+    if appears_at(message, result.bytes, 12) {
+      has_sections(
+        message,
+        12 + result.bytes.size,
+        result.answer_count,
+        result.authority_count,
+        result.additional_count,
+        query,
+        reply,
+      )
+    }
+  }
+
+  var writer = Writer.new(limit, query.question)
+  answer_count = writer.add_required(reply.answers)
+  has_all_answers = not writer.is_truncated
+  authority_count = writer.add_required(reply.authority)
+  glue_count = writer.add_required(reply.glue)
+  additional_count = glue_count + writer.add_optional(reply.extras)
+  is_truncated = writer.is_truncated
+  Body {
+    bytes: writer.body,
+    answer_count,
+    authority_count,
+    additional_count,
+    has_all_answers,
+    is_truncated,
+  }
+}
+
+fn flags_for(query: Query, status: Status, is_authoritative: Bool, is_truncated: Bool) -> u16 {
+  claim result >= 0x8000 and result % 16 == status.code % 16
+  claim (result / 1024 % 2 == 1) == is_authoritative and (result / 512 % 2 == 1) == is_truncated
+
+  var flags = response_flag | (query.header.flags & repeated_flags) | (status.code & 0xf)
+  if is_authoritative { flags |= authoritative_flag }
+  if is_truncated { flags |= truncated_flag }
+  flags
 }
 
 fn put_opt(edit bytes: List<u8>, edns: Edns, status: Status) {

@@ -94,7 +94,8 @@ pub fn Writer.add_required(edit self, sets: [NamedSet]) -> Int {
   claim 0 <= result * min_record_size <= @body.size - old @body.size
   claim is_whole_sets(result, sets)
   claim @is_truncated or (result == record_count(sets) and not old @is_truncated)
-  claim if old @is_truncated { result == 0 }
+  claim if old @is_truncated { result == 0 } else { @is_truncated == (result < record_count(sets)) }
+  claim result <= record_count(sets)
   claim every message: List<u8> {
     if @continues(old self, message) {
       @points_right(message) and first_sets_end(message, (old self).end(), result, sets) == @end()
