@@ -4,9 +4,9 @@ import ./name { Label, Name, is_within }
 import ./record { Kind, NamedSet, RecordSet, record_count }
 import ./reply { Reply, max_size }
 import ./rules {
-  are_addresses, has_glue, concludes, final_name, includes, is_answered, is_chain, is_referral,
-  is_rightful, is_wanted, has_no_repeats, is_ours, is_referred, must_refer, leads_to, too_many,
-  zone_above,
+  are_addresses, concludes, denies_truly, final_name, has_glue, has_no_repeats, includes,
+  is_answered, is_chain, is_ours, is_referral, is_referred, is_right, is_rightful, is_wanted,
+  leads_to, must_refer, too_many, zone_above,
 }
 import ./zone { Delegation, Zone, is_well_grouped }
 
@@ -18,13 +18,7 @@ const any_type: u16 = 255
 const max_records = max_size / 12
 
 pub fn answer(catalog: Catalog, name: [Label], type_code: u16) -> Reply {
-  // "No such name" is never said of a name that exists, whether it was asked for or is a target.
-  claim if result.status == :no_such_name {
-    every end: Name {
-      if leads_to(name, result.answers, end) { not catalog.has(end) }
-    }
-  }
-
+  claim denies_truly(catalog, name, result)
   claim if result.status == :no_such_name and catalog.has(name) { record_count(result.answers) > 0 }
 
   claim every named in result.answers { is_rightful(catalog, named) }
@@ -93,6 +87,11 @@ pub fn answer(catalog: Catalog, name: [Label], type_code: u16) -> Reply {
   }
 
   reply
+}
+
+pub proof fn answer_is_right(catalog: Catalog, name: [Label], type_code: u16, given: Reply) {
+  require identical(given, answer(catalog, name, type_code))
+  claim is_right(catalog, name, type_code, given)
 }
 
 // If another zone begins at this name, whether or not it's ours, returns our zone that ends there.

@@ -1,9 +1,15 @@
 // Turns a datagram into its reply.
 import ./catalog { Catalog }
 import ./lookup
-import ./query { Query }
-import ./record { internet_class }
-import ./reply { Reply, answers_in, is_acceptable, says_no_such_name }
+import ./query { Query, Question }
+import ./record { NamedSet, internet_class, record_count }
+import ./reply {
+  Reply, Status, answers_in, authority_in, code_in, conveys, is_acceptable, says_authoritative,
+  says_no_such_name, says_truncated,
+}
+import ./rules { gives_own, is_right, is_too_long, must_refer }
+import ./wire { set_end }
+import ./zone { Zone }
 
 const any_class: u16 = 255
 
@@ -21,11 +27,34 @@ pub fn respond(catalog: Catalog, datagram: [u8]) -> List<u8>? {
     if catalog.has(question.name) and says_no_such_name(bytes) { answers_in(bytes) > 0 }
   }
 
+  claim if result is some(bytes) and query.parse(datagram) is some(asked) {
+    if ordinary_question(asked) is some(question) {
+      // The bytes convey a reply that keeps all the rules.
+      answer = lookup.answer(catalog, question.name, question.type_code)
+      conveys(bytes, asked, answer)
+        and is_right(catalog, question.name, question.type_code, answer)
+        and (says_truncated(bytes) or not is_too_long(answer))
+        and does_no_harm(bytes, catalog, question)
+    } else {
+      any status: Status { is_error(status) and conveys(bytes, asked, Reply { status }) }
+    }
+  }
+
   request = try query.parse(datagram)
-  reply.encode(request, reply_to(catalog, request))
+  chosen = reply_to(catalog, request)
+  encoded = reply.encode(request, chosen)
+  proof rules.too_long_has_many_records(chosen)
+  proof keeps_rules(encoded, catalog, request, chosen)
+  encoded
 }
 
 fn reply_to(catalog: Catalog, request: Query) -> Reply {
+  claim if ordinary_question(request) is some(question) {
+    identical(result, lookup.answer(catalog, question.name, question.type_code))
+  } else {
+    is_error(result.status) and identical(result, Reply { status: result.status })
+  }
+
   if request.edns is some(edns) and edns.version > 0 { return Reply { status: :bad_version } }
   if not request.header.is_standard_query() { return Reply { status: :not_implemented } }
   question = request.question else return Reply { status: :format_error }
@@ -36,4 +65,81 @@ fn reply_to(catalog: Catalog, request: Query) -> Reply {
   // These ask for a zone transfer, or for the obsolete groups of mail records.
   if question.type_code is 251..=254 { return Reply { status: :not_implemented } }
   lookup.answer(catalog, question.name, question.type_code)
+}
+
+// ## Terms and lemmas for the claims
+
+// The question, if it's an ordinary one that the zones have to answer.
+spec fn ordinary_question(asked: Query) -> Question? {
+  question = try asked.question
+  is_ordinary = asked.header.flags / 2048 % 16 == 0
+    and (asked.edns?.version else 0) == 0
+    and question.class is 1 | 255
+    and question.type_code is not 251..=254
+  if is_ordinary { question } else { none }
+}
+
+spec fn is_error(status: Status) -> Bool {
+  status is :format_error | :not_implemented | :refused | :bad_version
+}
+
+// Going by the bytes alone, we don't answer for a delegated name, and no wildcard overrides a name.
+spec fn does_no_harm(bytes: [u8], catalog: Catalog, question: Question) -> Bool {
+  opaque
+
+  zone = catalog.zone_for(question.name) else return true
+  if must_refer(zone, question.name, question.type_code) { return shows_referral(bytes) }
+  if zone.delegates(question.name) { return answers_in(bytes) == 0 }
+  not zone.has(question.name) or shows_own(bytes, zone, question)
+}
+
+spec fn shows_referral(bytes: [u8]) -> Bool {
+  code_in(bytes) == 0
+    and not says_authoritative(bytes)
+    and answers_in(bytes) == 0
+    and (says_truncated(bytes) or authority_in(bytes) > 0)
+}
+
+// This is `rules.gives_own`, as the caller sees it.
+spec fn shows_own(bytes: [u8], zone: Zone, question: Question) -> Bool {
+  sets = zone.own_sets(question.name)
+  if sets.first_where(set => set.kind.code == question.type_code) is some(set) {
+    named = NamedSet { owner: question.name, set }
+    return says_truncated(bytes)
+      or (answers_in(bytes) == set.values.size
+        and set_end(bytes, 12 + question.bytes.size, named) is not none)
+  }
+
+  question.type_code == 255
+    or sets.any(set => set.kind == :cname)
+    or (answers_in(bytes) == 0 and code_in(bytes) == 0)
+}
+
+proof fn own_set_is_shown(bytes: [u8], zone: Zone, asked: Query, question: Question, given: Reply) {
+  require asked.question == question, conveys(bytes, asked, given)
+  require gives_own(zone, question.name, question.type_code, given)
+  claim shows_own(bytes, zone, question)
+}
+
+proof fn keeps_rules(bytes: [u8], catalog: Catalog, asked: Query, given: Reply) {
+  require identical(given, reply_to(catalog, asked)), conveys(bytes, asked, given)
+  claim if ordinary_question(asked) is some(question) {
+    is_right(catalog, question.name, question.type_code, given)
+      and does_no_harm(bytes, catalog, question)
+  }
+
+  question = ordinary_question(asked) else return
+  lookup.answer_is_right(catalog, question.name, question.type_code, given)
+  zone = catalog.zone_for(question.name) else return
+  if must_refer(zone, question.name, question.type_code) {
+    prove record_count(given.authority) > 0 and given.answers.is_empty()
+    prove shows_referral(bytes)
+  } else if zone.delegates(question.name) {
+    prove given.answers.is_empty() by {
+      prove given.answers.is_empty() or given.answers[0].owner == question.name
+    }
+  } else if zone.has(question.name) {
+    rules.no_wildcard_overrides(catalog, zone, question.name, question.type_code, given)
+    own_set_is_shown(bytes, zone, asked, question, given)
+  }
 }

@@ -2,9 +2,9 @@
 // is run, and it mustn't call the code in lookup.stet.
 import ./catalog { Catalog }
 import ./name { Label, Name, is_within }
-import ./record { NamedSet, RecordSet, Value }
+import ./record { NamedSet, RecordSet, Value, record_count }
 import ./reply { Reply, Status }
-import ./zone { Zone }
+import ./zone { Zone, is_well_grouped }
 
 const ds_type: u16 = 43
 const any_type: u16 = 255
@@ -12,7 +12,37 @@ const any_type: u16 = 255
 // No reply has room for this many records.
 pub const too_many = 341
 
+// Whether the reply keeps every rule below. `too_many` only excuses one that can't be sent whole.
+pub spec fn is_right(catalog: Catalog, name: [Label], type_code: u16, reply: Reply) -> Bool {
+  denies_truly(catalog, name, reply)
+    and (every named in reply.answers { is_rightful(catalog, named) })
+    and is_answered(catalog, name, type_code, reply.answers)
+    and is_referred(catalog, name, type_code, reply)
+    and has_no_repeats(reply.answers)
+    and is_chain(catalog, name, type_code, reply.answers)
+    and (reply.answers.size >= too_many
+      or concludes(catalog, final_name(name, type_code, reply.answers), type_code, reply))
+    and reply.is_authoritative == is_ours(catalog, name, type_code)
+    and are_addresses(catalog, reply.glue)
+    and are_addresses(catalog, reply.extras)
+    and every servers in reply.authority {
+      servers.set.values.size >= too_many
+        or has_glue(catalog, servers.owner, servers.set.values, reply.glue)
+    }
+}
+
+pub spec fn is_too_long(reply: Reply) -> Bool {
+  reply.answers.size >= too_many or reply.authority.any(named => named.set.values.size >= too_many)
+}
+
 // ## What must never happen
+
+// "No such name" is never said of a name that exists, whether it was asked for or is a target.
+pub spec fn denies_truly(catalog: Catalog, name: [Label], reply: Reply) -> Bool {
+  reply.status != :no_such_name or every end: Name {
+    if leads_to(name, reply.answers, end) { not catalog.has(end) }
+  }
+}
 
 // Whether the set is ours to give under that name: the name isn't delegated, and if it exists, the
 // set is its own and not a wildcard's.
@@ -33,6 +63,19 @@ pub spec fn is_answered(
   zone.delegates(name) or every set in zone.own_sets(name) {
     set.kind.code != type_code or answers.any(named => named.set == set)
   }
+}
+
+// Whether a name that exists gets just its own set of the type that was asked for. If it has no
+// such set and no alias, it gets no answers and no error, whatever a wildcard has.
+pub spec fn gives_own(zone: Zone, name: [Label], type_code: u16, reply: Reply) -> Bool {
+  sets = zone.own_sets(name)
+  if sets.first_where(set => set.kind.code == type_code) is some(set) {
+    return reply.answers is [named] and named.owner == name and named.set == set
+  }
+
+  type_code == any_type
+    or sets.any(set => set.kind == :cname)
+    or (reply.answers.is_empty() and reply.status == :no_error)
 }
 
 // Whether `end` is the target of the last of these aliases, or `name` itself if there are none.
@@ -177,6 +220,45 @@ pub spec fn has_glue(
   every server in servers {
     if server is :ns(host) and is_within(host, domain) {
       every set in addresses(catalog, host) { includes(glue, host, set) }
+    }
+  }
+}
+
+// ## What follows from the rules
+
+pub proof fn too_long_has_many_records(reply: Reply) {
+  claim if is_too_long(reply) {
+    record_count(reply.answers) + record_count(reply.authority) >= too_many
+  }
+
+  prove record_count(reply.answers) >= reply.answers.size
+  prove record_count(reply.authority) >= 0
+  prove every servers in reply.authority {
+    servers.set.values.size <= record_count(reply.authority)
+  }
+}
+
+pub proof fn no_wildcard_overrides(
+  catalog: Catalog,
+  zone: Zone,
+  name: [Label],
+  type_code: u16,
+  reply: Reply,
+) {
+  require is_right(catalog, name, type_code, reply)
+  require catalog.zone_for(name) is some(closest) and identical(closest, zone)
+  require zone.has(name) and not zone.delegates(name)
+  claim gives_own(zone, name, type_code, reply)
+
+  sets = zone.own_sets(name)
+  prove is_well_grouped(sets)
+  if reply.answers.first() is some(first) {
+    prove first.owner == name and sets.has(first.set)
+    prove is_wanted(first.set, type_code) or first.set.kind == :cname
+    if reply.answers.size > 1 and is_wanted(first.set, type_code) {
+      second = reply.answers[1]
+      prove second.owner == name and sets.has(second.set) and second.set.kind != first.set.kind
+      prove type_code == any_type
     }
   }
 }
