@@ -52,6 +52,13 @@ fn load_zones(files: [cli.File]) -> Catalog fails BadZone {
   catalog
 }
 
+// All that's ever sent is the reply that `respond` has just made, with its claims.
+claim before Udp.reply(_, _, sent) inside answer {
+  last responder.respond returned some(bytes) and bytes == sent
+}
+
+claim never uses Udp.send
+
 fn next_datagram(socket: net.Socket) -> tasks.Next<Datagram> {
   var bytes = List<u8>()
 
