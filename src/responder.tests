@@ -94,3 +94,37 @@ test "a reply can fill the size that the caller gives, from 512 to 4096, but not
   expect client.decode(send(lan(filling + `""`), asked))
     == client.Response { status: "NOERROR aa tc edns" }
 }
+
+// A record that a caller may send along with its query.
+data OtherRecord { is_compressed: Bool, type_code: u16, value: Short }
+type Short = List<u8> where it.size <= 20
+type OtherRecords = List<OtherRecord> where it.size <= 3
+
+fn OtherRecord.bytes(self) -> List<u8> {
+  var bytes: List<u8> = if @is_compressed { [1, 'x', 0xc0, 12] } else { [0] }
+  bytes.put_be16(if @type_code == 41 { 250 } else { @type_code })  // It isn't an OPT record.
+  bytes.extend([0x10, 0, 0, 0, 0, 0])  // Its class is where an OPT record would say 4096.
+  bytes.put_be16(u16(@value.size))
+  bytes + @value
+}
+
+test "the caller's size is read from its OPT record, whatever records are around it" (
+  before: OtherRecords,
+  after: OtherRecords,
+  size: u16?,
+) {
+  records = concat([
+    before.flat_map(record => record.bytes()),
+    if size is some(stated) { opt(stated) } else { List<u8>() },
+    after.flat_map(record => record.bytes()),
+  ])
+  count = before.size + after.size + (if size is none { 0 } else { 1 })
+  asked = message(0, [1, 0, 0, u16(count)], question("n0.lan", "A") + records)
+
+  // Each alias takes 19 bytes at most, and the chain is too long for any reply.
+  bytes = send(lan(List.filled_by(230, i => "n{i} CNAME n{i + 1}\n").join("")), asked)
+  limit = Int(size else 512).clamp(512, 4096)
+  expect limit - 19 < bytes.size <= limit
+  expect client.decode(bytes).status
+    == if size is none { "NOERROR aa tc" } else { "NOERROR aa tc edns" }
+}
