@@ -89,8 +89,28 @@ def look_up_hosts(first):
             assert reply[-15:-11] == address_of(i)  # Only the OPT record follows it.
 
 
+def check_damaged_files():
+    with open("lan.zone", "rb") as zone:
+        good = zone.read()
+    head = b"$ORIGIN lan.\n$TTL 60\n@ SOA ns admin 1 2 3 4 5\n"
+    for text, line in [
+        (good + b"last A 10.0.0", good.count(b"\n") + 1),
+        (good.replace(b"host0.floor0 A", b"host0.floor0 ( A"), 4),
+        (head + b"a." * 2_000_000 + b" A 10.0.0.1", 4),
+        (head + b"x TXT" + b' ""' * 1_000_000, 4),
+        (head + b"x " + b"1s" * 2_000_000 + b"1 A 10.0.0.1", 4),
+        (head + b"\n" * 4_000_000 + bytes(range(128, 256)), 4_000_004),
+    ]:
+        with open("bad.zone", "wb") as zone:
+            zone.write(text)
+        outcome = subprocess.run(command[:-1] + ["bad.zone"], capture_output=True, timeout=60)
+        assert (outcome.returncode, outcome.stdout) == (2, b"")
+        assert outcome.stderr.startswith(f"nameserver: bad.zone:{line}: ".encode()), outcome.stderr[:200]
+
+
 write_zone()
 command = [os.environ["PROGRAM"], "--listen", f"127.0.0.1:{PORT}", "--zone", "lan.zone"]
+check_damaged_files()
 server = subprocess.Popen(command, stdout=subprocess.PIPE, text=True)
 try:
     assert server.stdout.readline() == f"listening on 127.0.0.1:{PORT}\n"
