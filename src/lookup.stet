@@ -132,7 +132,6 @@ fn referral(catalog: Catalog, take aliases: List<NamedSet>, delegation: Delegati
 
   // A caller has no other way to find a server that's inside the subdomain (RFC 9471).
   for at, value in delegation.servers.values.first_items(max_records) {
-    invariant are_addresses(catalog, reply.glue) and are_addresses(catalog, reply.extras)
     invariant has_glue(catalog, delegation.domain, delegation.servers.values[..at], reply.glue)
 
     host = value.host() else continue

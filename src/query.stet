@@ -83,10 +83,6 @@ fn read_question(edit input: Cursor) -> Question {
   var name = Name()
   loop {
     invariant start.ends_with(input.rest)
-    invariant every label in name {
-      every byte in label { byte == byte.lower_ascii() }
-    }
-
     invariant has_labels(start, 0, name) and labels_size(name) == start.size - input.rest.size
 
     size = input.u8()

@@ -230,12 +230,6 @@ pub proof fn too_long_has_many_records(reply: Reply) {
   claim if is_too_long(reply) {
     record_count(reply.answers) + record_count(reply.authority) >= too_many
   }
-
-  prove record_count(reply.answers) >= reply.answers.size
-  prove record_count(reply.authority) >= 0
-  prove every servers in reply.authority {
-    servers.set.values.size <= record_count(reply.authority)
-  }
 }
 
 pub proof fn no_wildcard_overrides(
@@ -251,14 +245,11 @@ pub proof fn no_wildcard_overrides(
   claim gives_own(zone, name, type_code, reply)
 
   sets = zone.own_sets(name)
-  prove is_well_grouped(sets)
   if reply.answers.first() is some(first) {
     prove first.owner == name and sets.has(first.set)
-    prove is_wanted(first.set, type_code) or first.set.kind == :cname
     if reply.answers.size > 1 and is_wanted(first.set, type_code) {
       second = reply.answers[1]
       prove second.owner == name and sets.has(second.set) and second.set.kind != first.set.kind
-      prove type_code == any_type
     }
   }
 }

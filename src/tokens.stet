@@ -31,11 +31,8 @@ pub fn entries(text: [u8]) -> List<Entry> fails Mistake {
   var entry = Entry { line: 1, is_indented: false }
   lines = text.strip_prefix(byte_order_mark) else text
   proof one_more_line_than_breaks(lines)
-  prove lines.count_of('\n') <= text.count_of('\n')
   for bytes in lines.split('\n') {
     invariant line + _rest.remaining().size <= text.count_of('\n') + 1
-    invariant line >= 0 and has_line(text, entry.line)
-    invariant every earlier in found { has_line(text, earlier.line) }
 
     line += 1
     if not is_open {

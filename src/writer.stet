@@ -3,8 +3,8 @@ import ./name { Label, Name }
 import ./query { Question, header_size }
 import ./record { NamedSet, RecordSet, Strings, Value, internet_class, record_count }
 import ./wire {
-  first_sets_end, has_some_sets, records_end, set_end, full_name_end, full_name_has_endings,
-  labels_size, name_end, has_labels, record_end, strings_bytes, value_end,
+  first_sets_end, full_name_end, full_name_has_endings, has_labels, has_some_sets, labels_size,
+  name_end, record_end, records_end, set_end, strings_bytes, value_end,
 }
 
 // There's room for a header and the longest question, and a pointer's 14 bits reach everywhere.
@@ -143,7 +143,6 @@ pub fn Writer.add_optional(edit self, sets: [NamedSet]) -> Int {
 
   var count = 0
   for at, named in sets {
-    invariant @body.starts_with(old @body)
     invariant every message: List<u8> {
       if @continues(old self, message) {
         @points_right(message)
@@ -176,6 +175,8 @@ fn Writer.try_set(edit self, named: NamedSet) -> Bool {
   start = @body.size
   for at, value in named.set.values {
     invariant @extends(old self) and @body.size >= start + at * min_record_size
+
+    // The set's records so far read back, one after another.
     invariant every message: List<u8> {
       if @continues(old self, message) {
         @points_right(message) and records_end(message, (old self).end(), named, at) == @end()
@@ -278,11 +279,7 @@ fn Writer.put_full_name(edit self, name: [Label]) {
 fn Writer.put_strings(edit self, strings: Strings) {
   claim @body == old @body + strings_bytes(strings) and @body.size > old @body.size
 
-  for at, string in strings {
-    invariant @body == old @body + strings_bytes(strings[..at])
-
-    @put_string(string)
-  }
+  for string in strings { @put_string(string) }
 }
 
 // Writes labels until the rest of the name is already in the reply, and then points to that.
@@ -295,7 +292,6 @@ fn Writer.put_name(edit self, name: [Label]) {
   }
 
   for start, label in name {
-    invariant @extends(old self)
     invariant every ending, offset in @offsets {
       ending.size > name.size - start or (old @offsets).get(ending) == offset
     }
