@@ -18,6 +18,9 @@ pub fn parse(text: [u8]) -> Zone fails Mistake {
   claim terminates
   claim if fails mistake { has_line(text, mistake.line) }
 
+  // No entry's mistake, and no conflict between records, is passed over.
+  claim if succeeds { Context.read_entry never failed and Zone.add never failed }
+
   var context = Context {}, built: Zone? = none
   for entry in tokens.entries(text) {
     record = context.read_entry(entry) else continue
