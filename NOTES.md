@@ -21,7 +21,8 @@
 - The addresses of other NS, MX and SRV hosts are added if they fit, and leaving them out doesn't mark the reply truncated.
 - ANY gets all of a name's sets. A query for ANY or CNAME gets an alias without following it.
 - An alias that leads out of our zones ends the answer. A loop of aliases gets SERVFAIL, with each alias once.
-- If one of our zones is inside another, the inner one answers for its names, and the outer one's records there are ignored. The names between the two exist.
+- If one of our zones is inside another, the inner one answers for its names, and the outer one's records there are ignored. The names between the two exist. If the inner zone is itself named `*`, the outer one's wildcard of that name still covers the outer one's missing names.
 - Names match in either case. The question is repeated exactly, and names from the files are sent in lower case, unless they point into the question.
 - A record with no TTL takes `$TTL`'s, or else the last one stated. A set has the lowest TTL of its records, and a repeated record counts once.
+- Only one mistake is reported at a time. If a record is split over several lines, a mistake in its fields is reported at the first.
 - The server won't start with a record outside its zone, a second SOA, a CNAME beside another record, NS records on a wildcard, or two files for one zone.
