@@ -30,6 +30,7 @@ fn load_zones(files: [cli.File]) -> Catalog fails BadZone {
   claim if succeeds {
     zone_file.parse.calls.size == files.size
       and zone_file.parse never failed
+      and Catalog.add.calls.size == files.size
       and every Catalog.add returned is_added { is_added }
   }
 
