@@ -1,4 +1,5 @@
 // These tests run the real main on a simulated network and clock.
+import codec
 import tasks
 import server/scenarios { checkpoint, run_command, send_sigterm, udp_connect_to, write_bytes }
 import ./client
@@ -67,6 +68,30 @@ test "the server doesn't start unless all its zones are good" {
       outcome = run_command("--listen 127.0.0.1:8090 {zones}")
       expect outcome.exit_code == 2 and outcome.stdout == ""
       expect outcome.stderr.contains(complaint)
+    },
+  )
+}
+
+const sample_zone: Str = embed "../zones/example.test.zone"
+
+test "the sample zone answers a real resolver's query" {
+  // Go's resolver sent this for _http._tcp.example.test. Only its id was changed.
+  captured = "123401000001000000000001055f68747470045f746370076578616d706c6504746573740000210001"
+    + "00002904d0000000000000"
+  scenarios.run(
+    main,
+    settings: ["--listen", "127.0.0.1:8090", "--zone", "sample"],
+    files: [("sample", sample_zone)],
+    () => {
+      reply_bytes = send("ann", codec.from_hex(captured) else panic("it's hex"))
+      expect client.decode(reply_bytes) == client.Response {
+        status: "NOERROR aa edns",
+        answers: ["_http._tcp.example.test. 3600 SRV 0 0 80 web.example.test."],
+        additional: [
+          "web.example.test. 3600 A 192.0.2.3",
+          "web.example.test. 3600 AAAA 2001:db8::3",
+        ],
+      }
     },
   )
 }
