@@ -19,6 +19,12 @@ test "the host in an SRV record is written in full" {
     == [0xc0, 12, 0, 33, 0, 1, 0, 0, 0, 60, 0, 11, 0, 1, 0, 2, 0, 3, 3, 'l', 'a', 'n', 0]
 }
 
+test "the host in an SRV record isn't spelled out again for its addresses" {
+  host = "{"h".repeat(63)}.".repeat(3) + "lan."
+  addresses = List.filled_by(16, i => "{host} A 10.0.0.{i}\n").join("")
+  expect ask(lan(addresses + "@ SRV 1 2 3 {host}"), "lan", "SRV").additional.size == 16
+}
+
 test "30 addresses fit in 512 bytes, thanks to compression, and 31 don't" {
   (count, status, sent) = each((30, "NOERROR aa", 30), (31, "NOERROR aa tc", 0))
   response = ask(lan(List.filled_by(count, i => "www A 10.0.0.{i}").join("\n")), "www.lan", "A")
