@@ -70,27 +70,38 @@ pub data Response {
   additional: List<Text> = [],
 }
 
-// Fails the test unless the bytes are exactly one well-formed reply.
+type Labels = List<List<u8>>
+
+// Every ending of the names that have been read from a reply.
+type Endings = Set<Labels>
+
+// Fails the test unless the bytes are exactly one well-formed reply, with its names compressed.
 pub fn decode(bytes: [u8]) -> Response {
-  var input = cursor.new(bytes)
+  var input = cursor.new(bytes), seen = Endings()
   expect input.be16() == 0x1234
   flags = input.be16()
   expect flags & 0x80c0 == 0x8000  // It's a response, and doesn't offer recursion.
   counts = [input.be16(), input.be16(), input.be16(), input.be16()]
   for _ in 0..counts[0] {
-    _ = read_name(bytes, edit input)
+    _ = read_name(bytes, edit input, edit seen)
     _ = input.be32()
   }
 
   var response = Response { status: "" }, high_code: Int? = none
-  for _ in 0..counts[1] { response.answers.push(read_record(bytes, edit input)) }
-  for _ in 0..counts[2] { response.authority.push(read_record(bytes, edit input)) }
+  for _ in 0..counts[1] {
+    response.answers.push(read_record(bytes, edit input, edit seen))
+  }
+
+  for _ in 0..counts[2] {
+    response.authority.push(read_record(bytes, edit input, edit seen))
+  }
+
   for _ in 0..counts[3] {
     if input.rest.starts_with([0, 0, 41]) {
       expect high_code is none
       high_code = input.bytes(11)[5]
     } else {
-      response.additional.push(read_record(bytes, edit input))
+      response.additional.push(read_record(bytes, edit input, edit seen))
     }
   }
 
@@ -103,8 +114,8 @@ pub fn decode(bytes: [u8]) -> Response {
   response
 }
 
-fn read_record(bytes: [u8], edit input: Cursor) -> Text {
-  owner = read_name(bytes, edit input)
+fn read_record(bytes: [u8], edit input: Cursor, edit seen: Endings) -> Text {
+  owner = read_name(bytes, edit input, edit seen)
   code = input.be16()
   type_name = type_codes.keys().filter(key => type_codes[key] == code)[0]
   expect input.be16() == 1
@@ -116,25 +127,44 @@ fn read_record(bytes: [u8], edit input: Cursor) -> Text {
     "A" | "AAAA" =>
       words.push("{addr.from_bytes(input.bytes(end - input.position())) else panic("bad address")}")
     "TXT" => while input.position() < end { words.push(input.bytes(input.u8()).utf8_lossy()) }
-    "MX" => words += ["{input.be16()}", read_name(bytes, edit input)]
+    "MX" => words += ["{input.be16()}", read_name(bytes, edit input, edit seen)]
     "SRV" => {
       for _ in 0..3 { words.push("{input.be16()}") }
-      words.push(read_name(bytes, edit input))
+      words.push(read_name(bytes, edit input, edit seen, is_in_full: true))
     }
     "SOA" => {
-      for _ in 0..2 { words.push(read_name(bytes, edit input)) }
+      for _ in 0..2 { words.push(read_name(bytes, edit input, edit seen)) }
       for _ in 0..5 { words.push("{input.be32()}") }
     }
-    else => words.push(read_name(bytes, edit input))
+    else => words.push(read_name(bytes, edit input, edit seen))
   }
 
   expect input.position() == end
   words.join(" ")
 }
 
-fn read_name(bytes: [u8], edit input: Cursor) -> Text {
+// Fails the test unless the longest ending that has been seen is a pointer, or else `is_in_full`
+// and there's no pointer.
+fn read_name(
+  bytes: [u8],
+  edit input: Cursor,
+  edit seen: Endings,
+  is_in_full: Bool = false,
+) -> Text {
+  start = input.position()
+  labels = read_labels(bytes, edit input)
+  endings = List.filled_by(labels.size, i => copy labels[i..])
+  spelled = endings.find_where(ending => seen.has(ending) and not is_in_full) else labels.size
+  last_size = if spelled < labels.size { 2 } else { 1 }
+  expect input.position() - start == labels[..spelled].sum(label => 1 + label.size) + last_size
+
+  seen.extend(endings)
+  labels.map(label => "{label.utf8_lossy()}.").join("")
+}
+
+fn read_labels(bytes: [u8], edit input: Cursor) -> Labels {
   size = input.u8()
-  if size == 0 { return "" }
+  if size == 0 { return [] }
   if size >= 0xc0 {
     // Reading from just the earlier bytes rules out a pointer that leads forward or in a circle.
     offset = Int(size - 0xc0) * 256 + input.u8()
@@ -142,9 +172,9 @@ fn read_name(bytes: [u8], edit input: Cursor) -> Text {
     expect offset >= 12
     var target = cursor.new(earlier)
     _ = target.bytes(offset)
-    return read_name(earlier, edit target)
+    return read_labels(earlier, edit target)
   }
 
   expect size <= 63
-  "{input.bytes(size).utf8_lossy().lower_ascii()}.{read_name(bytes, edit input)}"
+  [input.bytes(size).lower_ascii()] + read_labels(bytes, edit input)
 }
