@@ -65,24 +65,8 @@ pub fn Writer.new(limit: Limit, question: Question?) -> Writer {
   claim every message: List<u8> { not result.is_in(message, 0) or result.points_right(message) }
 
   asked = question else return Writer { limit }
-  var writer = Writer { limit, body: asked.bytes }, offset = header_size
-  for start, label in asked.name {
-    invariant offset == header_size + labels_size(asked.name[..start])
-    invariant every message: List<u8> {
-      not writer.is_in(message, 0) or writer.points_right(message)
-    }
-
-    prove every message: List<u8> {
-      if writer.is_in(message, 0) { name_end(message, offset, asked.name[start..]) is not none }
-    } by {
-      prove full_name_end(message, header_size, asked.name) is not none
-      full_name_has_endings(message, header_size, asked.name, start)
-    }
-
-    writer.remember(asked.name[start..], offset)
-    offset += 1 + label.size
-  }
-
+  var writer = Writer { limit, body: asked.bytes }
+  writer.remember_endings(asked.name, header_size)
   writer
 }
 
@@ -242,7 +226,11 @@ fn Writer.put_value(edit self, value: Value) {
       @body.put_be16(priority)
       @body.put_be16(weight)
       @body.put_be16(port)
-      @put_full_name(host)  // This name mustn't be compressed (RFC 2782).
+
+      // This name mustn't be compressed (RFC 2782), but later ones can point to it.
+      offset = header_size + @body.size
+      @put_full_name(host)
+      @remember_endings(host, offset)
     }
     :txt(strings) => @put_strings(strings)
     :soa(soa) => {
@@ -258,7 +246,7 @@ fn Writer.put_value(edit self, value: Value) {
 }
 
 fn Writer.put_full_name(edit self, name: [Label]) {
-  claim @body.starts_with(old @body) and @body.size > old @body.size
+  claim @body.starts_with(old @body) and @body.size == old @body.size + labels_size(name) + 1
   claim every message: List<u8> {
     if @is_in(message, old @body.size) { full_name_end(message, (old self).end(), name) == @end() }
   }
@@ -310,6 +298,39 @@ fn Writer.put_name(edit self, name: [Label]) {
   }
 
   @body.push(0)
+}
+
+// Lets later names point into one that's written in full at `at`.
+fn Writer.remember_endings(edit self, name: [Label], at: Size) {
+  proved require header_size <= at and at + labels_size(name) < @end()
+  claim every ending, offset in @offsets { offset >= at or (old @offsets).get(ending) == offset }
+  claim every message: List<u8> {
+    if (old self).points_right(message) and full_name_end(message, at, name) is not none {
+      @points_right(message)
+    }
+  }
+
+  var offset = at
+  for start, label in name {
+    invariant offset == at + labels_size(name[..start])
+    invariant every message: List<u8> {
+      if (old self).points_right(message) and full_name_end(message, at, name) is not none {
+        @points_right(message)
+      }
+    }
+
+    prove every message: List<u8> {
+      if full_name_end(message, at, name) is not none {
+        name_end(message, offset, name[start..]) is not none
+      }
+    } by {
+      full_name_has_endings(message, at, name, start)
+    }
+
+    // The first copy is kept, so that the caller's own name stays in the case that it chose.
+    if not @offsets.has(name[start..]) { @remember(name[start..], offset) }
+    offset += 1 + label.size
+  }
 }
 
 // A name that's past the limit is about to be removed, so nothing needs to point to it.

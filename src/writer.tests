@@ -19,6 +19,10 @@ test "the host in an SRV record is written in full" {
     == [0xc0, 12, 0, 33, 0, 1, 0, 0, 0, 60, 0, 11, 0, 1, 0, 2, 0, 3, 3, 'l', 'a', 'n', 0]
 }
 
+test "a name that's in the question points there, even after an SRV record has repeated it" {
+  expect records_for("@ SRV 1 2 3 @\n SRV 4 5 6 @", "LAN", "SRV")[23..].starts_with([0xc0, 12])
+}
+
 test "the host in an SRV record isn't spelled out again for its addresses" {
   host = "{"h".repeat(63)}.".repeat(3) + "lan."
   addresses = List.filled_by(16, i => "{host} A 10.0.0.{i}\n").join("")
