@@ -78,8 +78,17 @@ test "a caller with EDNS gets an OPT record with its format error" {
     message(0, [1, 0, 0, 1], asked + [1, 'x'] + opt(512)),
     message(0, [1, 1, 0, 0], asked + opt(512)),
     message(0, [0, 0, 0, 1], opt(512)),
+    message(0, [2, 0, 0, 1], asked + asked + opt(512)),
+    message(0, [1, 0, 0, 1], question("a.".repeat(128), "A") + opt(512)),
+    message(0, [1, 0, 0, 1], asked + opt(512)[..9] + [0, 4]),
   )
   expect reply_for(datagram) == message(0x8001, [0, 0, 0, 1], opt(4096))
+}
+
+test "an option that runs past the end of its OPT record is a format error" {
+  cut_cookie = opt(512)[..9] + [0, 5, 0, 10, 0, 8, 1]
+  expect reply_for(message(0, [1, 0, 0, 1], question("lan", "SOA") + cut_cookie))
+    == message(0x8001, [0, 0, 0, 1], opt(4096))
 }
 
 test "a reply can fill the size that the caller gives, from 512 to 4096, but not exceed it" {
