@@ -137,3 +137,58 @@ test "the caller's size is read from its OPT record, whatever records are around
   expect client.decode(bytes).status
     == if size is none { "NOERROR aa tc" } else { "NOERROR aa tc edns" }
 }
+
+type QuestionForm = plain | too_long | compressed
+type QuestionForms = List<QuestionForm> where it.size <= 3
+type Options = List<(u16, Short)> where it.size <= 3
+
+// `short_option` leaves the record's own length right, and `short_record` doesn't.
+type Flaw = short_option | short_record | extra_byte | missing_record | second_opt
+
+fn QuestionForm.bytes(self) -> List<u8> {
+  match self {
+    :plain => question("lan", "SOA")
+    :too_long => question("a.".repeat(128), "SOA")
+    :compressed => [1, 'x', 0xc0, 12, 0, 6, 0, 1]
+  }
+}
+
+fn opt_with(options: Options, flaw: Flaw?, version: u8) -> List<u8> {
+  var value = options.flat_map(((code, content)) => concat([
+    code.be_bytes(),
+    u16(content.size).be_bytes(),
+    content,
+  ]))
+  if flaw is some(:short_option) {
+    if value.pop() is none { value.push(0) }
+  }
+
+  length = value.size + (if flaw is some(:short_record) { 1 } else { 0 })
+  concat([opt(512, version)[..9], u16(length).be_bytes(), value])
+}
+
+test "a query with EDNS is answered just if it's well formed, and always gets an OPT record" (
+  forms: QuestionForms?,
+  others: OtherRecords,
+  options: Options,
+  flaw: Flaw?,
+  is_later_version: Bool,
+) {
+  questions = forms else [:plain]
+  version: u8 = if is_later_version { 1 } else { 0 }
+  var body = questions.flat_map(form => form.bytes()), count = others.size + 1
+  body += others.flat_map(record => record.bytes()) + opt_with(options, flaw, version)
+  if flaw is some(:extra_byte) { body.push(0) }
+  if flaw is some(:second_opt) { body += opt(512, version) }
+  if flaw is some(:second_opt | :missing_record) { count += 1 }
+
+  bytes = send(lan(""), message(0, [u16(questions.size), 0, 0, u16(count)], body))
+  expect client.decode(bytes).status
+    == if is_later_version {
+      "BADVERS edns"
+    } else if questions is [:plain] and flaw is none {
+      "NOERROR aa edns"
+    } else {
+      "FORMERR edns"
+    }
+}
