@@ -60,19 +60,29 @@ fn read_sections(bytes: [u8], edit edns: Edns?) -> Question {
   question_count = input.be16()
   other_count = Int(input.be16()) + input.be16()
   additional_count = input.be16()
-  if question_count > 1 { fail Malformed {} }
 
-  question: Question? = if question_count == 1 { read_question(edit input) } else { none }
-  for index in 0..other_count + additional_count {
-    is_at_root = input.rest.starts_with([0])
-    found = read_record(edit input) else continue
-    is_repeated = edns is not none
-    edns = found
-    if is_repeated or not is_at_root or index < other_count { fail Malformed {} }
+  // The question is judged last, so that an OPT record is found even after a bad one.
+  var question_input = copy input
+  for _ in 0..question_count {
+    skip_name(edit input)
+    _type_and_class = input.be32()
   }
 
-  if not input.is_at_end() { fail Malformed {} }
-  question else fail Malformed {}
+  for index in 0..other_count + additional_count {
+    is_at_root = input.rest.starts_with([0])
+    found = read_record_head(edit input)
+    if found is not none {
+      is_repeated = edns is not none
+      edns = found
+      if is_repeated or not is_at_root or index < other_count { fail Malformed {} }
+    }
+
+    value = input.bytes(input.be16())
+    if found is some(opt) and opt.version == 0 { skip_options(value) }
+  }
+
+  if question_count != 1 or not input.is_at_end() { fail Malformed {} }
+  read_question(edit question_input)
 }
 
 // The name can't be compressed, since there's no earlier one for it to point to.
@@ -96,16 +106,25 @@ fn read_question(edit input: Cursor) -> Question {
   Question { name, type_code, class, bytes }
 }
 
-// Returns none for any record but an OPT, which has its fields in place of a class and a TTL.
-fn read_record(edit input: Cursor) -> Edns? {
+// Reads as far as the value's length. Returns none for any record but an OPT, which has its fields
+// in place of a class and a TTL.
+fn read_record_head(edit input: Cursor) -> Edns? {
   skip_name(edit input)
   type_code = input.be16()
   max_size = input.be16()
   _extended_status = input.u8()
   version = input.u8()
   flags = input.be16()
-  _value = input.bytes(input.be16())
   if type_code == opt_type { Edns { max_size, version, flags } } else { none }
+}
+
+// Fails unless the bytes are whole options, whatever those mean.
+fn skip_options(bytes: [u8]) {
+  var input = cursor.new(bytes)
+  while not input.is_at_end() {
+    _code = input.be16()
+    _value = input.bytes(input.be16())
+  }
 }
 
 // A compression pointer ends a name, and is never followed.
