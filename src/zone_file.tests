@@ -63,6 +63,11 @@ test complaint {
   head + "*.a NS ns"                => "3: a wildcard can't be delegated"
 }
 
+test "a carriage return doesn't hide a record, or end up in one" {
+  line = each("x TXT a ; old\ry A 10.0.0.1\n", "x TXT a\ry A 10.0.0.1\n", "x TXT a\\\r\n")
+  expect complaint(head + line).starts_with("3: ")
+}
+
 // A value as it's written in a file, and as a caller is shown it.
 table Sample | type_name: Str | written: Str       | shown: Str {
   a          | "A"            | "10.0.0.1"         | "10.0.0.1"
