@@ -33,3 +33,34 @@ test "an escape is one character or three digits" {
   expect unescape(`a\.\\\0651\255`) == ['a', '.', '\\', 'A', '1', 255]
   expect unescape(each(`a\`, `\25`, `\256`, `\1x1`)) is none
 }
+
+table Piece | text: Str {
+  word      | "a"
+  blank     | " "
+  quote     | "\""
+  escape    | "\\"
+  comment   | ";"
+  open      | "("
+  close     | ")"
+  newline   | "\n"
+}
+
+type Pieces = List<Piece> where it.size <= 12
+
+fn text_of(pieces: Pieces) -> Text { pieces.map(piece => piece.text).join("") }
+
+fn outcome(text: Str) -> List<Text> {
+  shown(text) catch e { ["{e.line}: {e.message}"] }
+}
+
+test "a file means the same with either kind of line ending" (pieces: Pieces) {
+  text = text_of(pieces)
+  expect outcome(text.replace("\n", "\r\n")) == outcome(text)
+}
+
+test "a carriage return in the middle of a line is always a mistake" (
+  before: Pieces,
+  after: Pieces,
+) {
+  expect shown("{text_of(before)}\ra{text_of(after)}") fails Mistake { .. }
+}
