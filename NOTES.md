@@ -24,5 +24,6 @@
 - If one of our zones is inside another, the inner one answers for its names, and the outer one's records there are ignored. The names between the two exist. If the inner zone is itself named `*`, the outer one's wildcard of that name still covers the outer one's missing names.
 - Names match in either case. The question is repeated exactly, and names from the files are sent in lower case, unless they point into the question.
 - A record with no TTL takes `$TTL`'s, or else the last one stated. A set has the lowest TTL of its records, and a repeated record counts once.
+- A zone file's lines end in LF or CR LF. A carriage return in the middle of a line is a mistake, and `\013` writes one in a string.
 - Only one mistake is reported at a time. If a record is split over several lines, a mistake in its fields is reported at the first.
 - The server won't start with a record outside its zone, a second SOA, a CNAME beside another record, NS records on a wildcard, or two files for one zone.

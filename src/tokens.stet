@@ -10,8 +10,8 @@ pub data Token { text: [u8], is_quoted: Bool = false }
 pub data Entry { line: Int, is_indented: Bool, tokens: List<Token> = [] }
 
 const byte_order_mark = "\u{feff}"
-const blank = ascii_set(" \t\r")
-const word_end = ascii_set(" \t\r;()\"")
+const blank = ascii_set(" \t")
+const word_end = ascii_set(" \t;()\"")
 const quote = ascii_set("\"")
 
 pub spec fn has_line(text: [u8], line: Int) -> Bool { 1 <= line <= text.count_of('\n') + 1 }
@@ -31,10 +31,17 @@ pub fn entries(text: [u8]) -> List<Entry> fails Mistake {
   var entry = Entry { line: 1, is_indented: false }
   lines = text.strip_prefix(byte_order_mark) else text
   proof one_more_line_than_breaks(lines)
-  for bytes in lines.split('\n') {
+  for raw_line in lines.split('\n') {
     invariant line + _rest.remaining().size <= text.count_of('\n') + 1
 
     line += 1
+    bytes = raw_line.trim_end_chars("\r")
+
+    // An editor may show what follows one as another line.
+    if bytes.has('\r') {
+      fail Mistake { line, message: "a carriage return isn't at the end of its line" }
+    }
+
     if not is_open {
       entry = Entry { line, is_indented: bytes.skip(0, blank) > 0 }
     }
