@@ -58,7 +58,7 @@ claim before Udp.reply(_, _, sent) inside answer {
   last responder.respond returned some(bytes) and bytes == sent
 }
 
-claim never uses Udp.send
+claim never uses Udp except [Udp.listen, Udp.receive, Udp.reply]
 
 fn next_datagram(socket: net.Socket) -> tasks.Next<Datagram> {
   var bytes = List<u8>()
@@ -72,6 +72,15 @@ fn next_datagram(socket: net.Socket) -> tasks.Next<Datagram> {
 }
 
 fn answer(socket: net.Socket, catalog: Catalog, datagram: Datagram) {
+  // The reply is to this datagram, goes to its sender, and is sent once.
+  claim before Udp.reply(_, receiver, _) { receiver == datagram.sender }
+  claim before responder.respond(zones, asked) {
+    identical(zones, catalog) and asked == datagram.bytes
+  }
+
+  claim responder.respond called
+  claim Udp.reply.calls.size == if responder.respond returned some(_) { 1 } else { 0 }
+
   bytes = responder.respond(catalog, datagram.bytes) else return
   _ = Udp.reply(socket, datagram.sender, bytes)  // If it's lost, the caller asks again.
 }
