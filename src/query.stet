@@ -39,7 +39,10 @@ pub fn Header.is_standard_query(self) -> Bool { (@flags >> 11) & 0xf == 0 }
 // Returns none for a datagram that must get no reply. That includes a response, since two servers
 // that replied to each other's replies would never stop.
 pub fn parse(datagram: [u8]) -> Query? {
-  claim if result is some(asked) { datagram.be16(0) == asked.header.id }
+  claim if result is some(asked) {
+    datagram.be16(0) == asked.header.id and datagram.be16(2) == asked.header.flags
+  }
+
   claim if result?.question is some(question) { appears_at(datagram, question.bytes, header_size) }
 
   if datagram.size < header_size { return none }

@@ -51,7 +51,7 @@ pub spec fn authority_in(bytes: [u8]) -> Int { bytes.be16(8) else 0 }
 spec fn additional_in(bytes: [u8]) -> Int { bytes.be16(10) else 0 }
 
 pub spec fn is_acceptable(size: Int, query: Query) -> Bool {
-  size <= 512 or (query.edns is some(edns) and size <= edns.max_size)
+  size <= 512 or (query.edns is some(edns) and size <= min(edns.max_size, 4096))
 }
 
 // Whether the header is that of a response to the query, with the reply's flag and code. Only a
