@@ -4,9 +4,9 @@ import ./name { Label, Name, is_within }
 import ./record { Kind, NamedSet, RecordSet, record_count }
 import ./reply { Reply, max_size }
 import ./rules {
-  are_addresses, concludes, denies_truly, final_name, has_glue, has_no_repeats, includes,
-  is_answered, is_chain, is_ours, is_referral, is_referred, is_right, is_rightful, is_wanted,
-  leads_to, must_refer, too_many, zone_above,
+  are_addresses, calls_for, has_no_strays, is_delegated, concludes, denies_truly, final_name,
+  has_glue, has_no_repeats, includes, is_answered, is_chain, is_ours, is_referral, is_referred,
+  is_right, is_rightful, is_wanted, leads_to, must_refer, too_many, zone_above,
 }
 import ./zone { Delegation, Zone, is_well_grouped }
 
@@ -37,6 +37,7 @@ pub fn answer(catalog: Catalog, name: [Label], type_code: u16) -> Reply {
 
   // The additional section only has true addresses, and a referral has all that it needs.
   claim are_addresses(catalog, result.glue) and are_addresses(catalog, result.extras)
+  claim has_no_strays(catalog, result)
   claim every servers in result.authority {
     servers.set.values.size >= too_many
       or has_glue(catalog, servers.owner, servers.set.values, result.glue)
@@ -110,12 +111,14 @@ fn parent_zone(catalog: Catalog, name: [Label]) -> read Zone? {
 
 // The authoritative flag is about the name that was asked for, which is ours only if it's an alias.
 fn referral(catalog: Catalog, take aliases: List<NamedSet>, delegation: Delegation) -> Reply {
+  proved require delegation.servers.kind == :ns
   claim result.status == :no_error and result.is_authoritative == (aliases.size > 0)
   claim identical(result.answers, aliases)
   claim result.authority is [servers]
     and servers.owner == delegation.domain
     and servers.set == delegation.servers
   claim are_addresses(catalog, result.glue) and are_addresses(catalog, result.extras)
+  claim has_no_strays(catalog, result)
   claim has_glue(
     catalog,
     delegation.domain,
@@ -149,6 +152,7 @@ fn referral(catalog: Catalog, take aliases: List<NamedSet>, delegation: Delegati
 // The addresses of the hosts that the answers name, which save the caller another query.
 fn helpful_addresses(catalog: Catalog, take answers: List<NamedSet>) -> List<NamedSet> {
   claim are_addresses(catalog, result)
+  claim every named in result { calls_for(catalog, old answers, named.owner) }
 
   var addresses = List<NamedSet>(), seen = Set<Name>()
   for answer in answers {
@@ -172,6 +176,8 @@ fn helpful_addresses(catalog: Catalog, take answers: List<NamedSet>) -> List<Nam
 
 fn addresses_of(catalog: Catalog, host: [Label], may_use_glue: Bool) -> List<NamedSet> {
   claim are_addresses(catalog, result)
+  claim every named in result { named.owner == host }
+  claim if not may_use_glue and is_delegated(catalog, host) { result.is_empty() }
   claim if may_use_glue {
     every set in rules.addresses(catalog, host) { includes(result, host, set) }
   }

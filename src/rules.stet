@@ -25,6 +25,7 @@ pub spec fn is_right(catalog: Catalog, name: [Label], type_code: u16, reply: Rep
     and reply.is_authoritative == is_ours(catalog, name, type_code)
     and are_addresses(catalog, reply.glue)
     and are_addresses(catalog, reply.extras)
+    and has_no_strays(catalog, reply)
     and every servers in reply.authority {
       servers.set.values.size >= too_many
         or has_glue(catalog, servers.owner, servers.set.values, reply.glue)
@@ -208,6 +209,39 @@ pub spec fn addresses(catalog: Catalog, host: [Label]) -> [RecordSet] {
 
 pub spec fn are_addresses(catalog: Catalog, section: [NamedSet]) -> Bool {
   every named in section { addresses(catalog, named.owner).has(named.set) }
+}
+
+// Whether each address is for a host that the reply names. Only those of servers that are inside a
+// delegated subdomain are required, so no others can make a reply truncated.
+pub spec fn has_no_strays(catalog: Catalog, reply: Reply) -> Bool {
+  (every named in reply.glue {
+    any servers in reply.authority {
+      names_server(servers.set, named.owner) and is_within(named.owner, servers.owner)
+    }
+  })
+    and every named in reply.extras {
+      calls_for(catalog, reply.answers, named.owner)
+        or calls_for(catalog, reply.authority, named.owner)
+    }
+}
+
+pub spec fn names_server(set: RecordSet, host: [Label]) -> Bool {
+  any value in set.values { value is :ns(server) and server == host }
+}
+
+// Whether one of these records names the host. If the host is in a delegated subdomain, its address
+// isn't ours to give, except to help a caller find a name server.
+pub spec fn calls_for(catalog: Catalog, section: [NamedSet], host: [Label]) -> Bool {
+  any named in section {
+    names_server(named.set, host)
+      or (not is_delegated(catalog, host) and any value in named.set.values {
+        value is :mx(_, target) | :srv(_, _, _, target) and target == host
+      })
+  }
+}
+
+pub spec fn is_delegated(catalog: Catalog, name: [Label]) -> Bool {
+  catalog.zone_for(name) is some(zone) and zone.delegates(name)
 }
 
 // Whether the glue has every address of each of these servers that's inside the subdomain.
