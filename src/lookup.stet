@@ -134,9 +134,7 @@ fn referral(catalog: Catalog, take aliases: List<NamedSet>, delegation: Delegati
   }
 
   // A caller has no other way to find a server that's inside the subdomain (RFC 9471).
-  for at, value in delegation.servers.values.first_items(max_records) {
-    invariant has_glue(catalog, delegation.domain, delegation.servers.values[..at], reply.glue)
-
+  for value in delegation.servers.values.first_items(max_records) {
     host = value.host() else continue
     addresses = addresses_of(catalog, host, may_use_glue: true)
     if is_within(host, delegation.domain) {

@@ -313,11 +313,6 @@ fn Writer.remember_endings(edit self, name: [Label], at: Size) {
   var offset = at
   for start, label in name {
     invariant offset == at + labels_size(name[..start])
-    invariant every message: List<u8> {
-      if (old self).points_right(message) and full_name_end(message, at, name) is not none {
-        @points_right(message)
-      }
-    }
 
     prove every message: List<u8> {
       if full_name_end(message, at, name) is not none {
