@@ -322,17 +322,17 @@ fn Writer.remember_endings(edit self, name: [Label], at: Size) {
       full_name_has_endings(message, at, name, start)
     }
 
-    // The first copy is kept, so that the caller's own name stays in the case that it chose.
-    if not @offsets.has(name[start..]) { @remember(name[start..], offset) }
+    @remember(name[start..], offset)
     offset += 1 + label.size
   }
 }
 
-// A name that's past the limit is about to be removed, so nothing needs to point to it.
+// A name that's past the limit is about to be removed, so nothing needs to point to it. A name's
+// first copy is kept, so that the caller's own name stays in the case that it chose.
 fn Writer.remember(edit self, name: [Label], offset: Size) {
   proved require header_size <= offset < @end()
 
-  if offset < @limit { @offsets[name] = u16(offset) }
+  if offset < @limit { _ = @offsets.get_or_insert(name, u16(offset)) }
 }
 
 fn Writer.put_string(edit self, bytes: [u8]) {
