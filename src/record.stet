@@ -1,5 +1,6 @@
 // The records that a zone can hold.
-import ./name { Label, Name }
+import ./name { Label, Name, wire_size }
+import ./wire { counted_size }
 
 pub const internet_class: u16 = 1  // the class of every record
 
@@ -43,29 +44,40 @@ pub type Value =
 
 pub data Record { owner: Name, ttl: Seconds, value: Value }
 
+// A set of this size fits in a TCP reply, along with a header, any question and an OPT record.
+pub const max_set_size = 65_000
+
+type SetSize = u16 where it <= max_set_size
+
 // All of one name's records of one kind. They're sent together or not at all.
 pub type RecordSet {
   pub readonly kind: Kind,
   pub readonly ttl: Seconds,
   pub readonly values: List<Value>,
+  pub readonly size: SetSize,
 }
+  claim @size == @values.sum(value => counted_size(value)) and @size <= 65_000
   claim @values.size > 0 and every value in @values { value.kind() == @kind }
   claim every i, value in @values { not @values[..i].has(value) }
 
 pub fn RecordSet.new(ttl: Seconds, take value: Value) -> RecordSet {
+  proved require counted_size(value) <= max_set_size
   claim result.kind == (old value).kind() and result.ttl == ttl and result.values == [old value]
 
-  RecordSet { kind: value.kind(), ttl, values: [value] }
+  RecordSet { kind: value.kind(), ttl, size: u16(value.record_size()), values: [value] }
 }
 
 // A repeated record counts once, and a set has the lowest of its TTLs (RFC 2181, section 5).
 pub fn RecordSet.add(edit self, ttl: Seconds, value: Value) {
   proved require value.kind() == @kind
+  proved require @values.has(value) or @size + counted_size(value) <= max_set_size
   claim @kind == old @kind and @ttl == min(old @ttl, ttl)
   claim @values == if (old @values).has(value) { old @values } else { old @values + [value] }
 
   @ttl = min(@ttl, ttl)
-  @values.push_unique(value)
+  if @values.has(value) { return }
+  @values.push(value)
+  @size += u16(value.record_size())
 }
 
 pub fn Value.kind(self) -> Kind {
@@ -80,6 +92,23 @@ pub fn Value.kind(self) -> Kind {
     :aaaa(_, _) => :aaaa
     :srv(_, _, _, _) => :srv
   }
+}
+
+// The most that a record takes in a reply, if its owner's name is a pointer.
+pub fn Value.record_size(self) -> Int {
+  claim result == counted_size(self)
+
+  value_size = match self {
+    :a(_) => 4
+    :aaaa(_, _) => 16
+    :ns(name) | :cname(name) | :ptr(name) => wire_size(name)
+    :mx(_, host) => 2 + wire_size(host)
+    :srv(_, _, _, host) => 6 + wire_size(host)
+    :txt(strings) => strings.sum(string => string.size + 1)
+    :soa(soa) => wire_size(soa.primary) + wire_size(soa.mailbox) + 20
+  }
+
+  12 + value_size
 }
 
 // The host that a caller will want to connect to next.

@@ -11,6 +11,11 @@ pub fn zone_text(origin: Str, records: Str) -> Text {
   "$ORIGIN {origin}.\n$TTL 60\n@ SOA ns admin 1 2 3 4 5\n{records}"
 }
 
+// Lines that give the name this many different addresses.
+pub fn address_lines(owner: Str, count: Int) -> Text {
+  List.filled_by(count, i => "{owner} A 10.1.{i / 256}.{i % 256}\n").join("")
+}
+
 // Each zone is an origin, and the records that follow its SOA.
 pub fn catalog_of(zones: [(Str, Str)]) -> Catalog {
   var catalog = Catalog.new()

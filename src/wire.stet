@@ -80,6 +80,24 @@ pub spec fn value_end(message: [u8], at: Int, value: Value) -> Int? {
   }
 }
 
+// A value's size as it's sent, with any names in full.
+pub spec fn full_size(value: Value) -> Int {
+  claim result >= 0
+
+  match value {
+    :a(_) => 4
+    :aaaa(_, _) => 8 + 8
+    :ns(name) | :cname(name) | :ptr(name) => labels_size(name) + 1
+    :mx(_, host) => 2 + labels_size(host) + 1
+    :srv(_, _, _, host) => 3 * 2 + labels_size(host) + 1
+    :txt(strings) => strings.sum(string => 1 + string.size)
+    :soa(soa) => labels_size(soa.primary) + 1 + labels_size(soa.mailbox) + 1 + 5 * 4
+  }
+}
+
+// What a record counts for, toward the limit on a set's size.
+pub spec fn counted_size(value: Value) -> Int { 12 + full_size(value) }
+
 // A record is its name, type, class and TTL, and then its value's length and the value.
 pub spec fn record_end(message: [u8], at: Int, owner: [Label], ttl: u32, value: Value) -> Int? {
   fields = be16(value.kind().code) + be16(1) + be32(ttl)

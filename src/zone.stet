@@ -1,6 +1,7 @@
 // The records for one domain, and the search for a name among them.
-import ./name { Label, Name, is_within }
-import ./record { Record, RecordSet, Seconds, Soa, Value }
+import ./name { Label, Name, is_within, max_name_size, wire_size }
+import ./record { Record, RecordSet, Seconds, Soa, Value, max_set_size }
+import ./wire { counted_size }
 
 const wildcard_label: Label = ['*']
 
@@ -31,6 +32,7 @@ pub table Conflict | message: Str {
   second_soa       | "a zone has only one SOA record"
   beside_alias     | "a name with a CNAME record can't have any other"
   wildcard_ns      | "a wildcard can't be delegated"
+  set_too_large    | "the name's records of this type come to over 65000 bytes"
 }
 
 // A subdomain that other servers answer for, with the NS records that name them.
@@ -57,6 +59,12 @@ spec fn holds(sets: [RecordSet], value: Value) -> Bool {
 // Whether the value would put an alias and some other record on one name.
 spec fn clashes(sets: [RecordSet], value: Value) -> Bool {
   not holds(sets, value) and any set in sets { set.kind == :cname or value is :cname(_) }
+}
+
+// Whether the value is new, and would take its set over 65,000 bytes.
+spec fn overfills(sets: [RecordSet], value: Value) -> Bool {
+  others = sets.first_where(set => set.kind == value.kind())?.values else []
+  not others.has(value) and others.sum(other => counted_size(other)) + counted_size(value) > 65_000
 }
 
 // Whether `after` is `before` with the record in the set of its kind, and no other change.
@@ -108,6 +116,7 @@ spec fn Zone.wildcard_sets(self, name: [Label]) -> [RecordSet]? {
 }
 
 pub fn Zone.new(apex: Name, ttl: Seconds, soa: Soa) -> Zone {
+  proved require wire_size(soa.primary) <= max_name_size and wire_size(soa.mailbox) <= max_name_size
   claim result.apex == apex
   claim every name: Name { result.has(name) == is_within(apex, name) }
   claim result.own_sets(apex) is [set]
@@ -198,6 +207,7 @@ pub fn Zone.add(edit self, record: Record) fails Conflict {
 
 fn add_to_sets(edit sets: List<RecordSet>, record: Record) {
   proved require is_well_grouped(sets) and not clashes(sets, record.value)
+  proved require not overfills(sets, record.value)
   claim is_well_grouped(sets) and is_added(record, old sets, sets)
 
   kind = record.value.kind()
@@ -213,6 +223,7 @@ spec fn Zone.accepts(self, record: Record) -> Bool {
     and record.value is not :soa(_)
     and (record.value is not :ns(_) or record.owner.first() != wildcard_label)
     and not clashes(@own_sets(record.owner), record.value)
+    and not overfills(@own_sets(record.owner), record.value)
 }
 
 fn Zone.conflict(self, record: Record) -> Conflict? {
@@ -222,12 +233,22 @@ fn Zone.conflict(self, record: Record) -> Conflict? {
   if record.value is :soa(_) { return :second_soa }
   if record.value is :ns(_) and record.owner.first() == wildcard_label { return :wildcard_ns }
 
-  for set in try @nodes.get(record.owner) {
+  sets: [RecordSet] = @nodes.get(record.owner) else []
+  for set in sets {
     involves_alias = set.kind == :cname or record.value is :cname(_)
     if involves_alias and not set.values.has(record.value) { return :beside_alias }
   }
 
-  none
+  if has_room(sets, record.value) { none } else { :set_too_large }
+}
+
+// A repeated record takes no room.
+fn has_room(sets: [RecordSet], value: Value) -> Bool {
+  claim result == not overfills(sets, value)
+
+  size = value.record_size()
+  set = sets.first_where(set => set.kind == value.kind()) else return size <= max_set_size
+  size <= max_set_size - set.size or set.values.has(value)
 }
 
 // `name` has to be within the zone.

@@ -1,4 +1,4 @@
-import ./samples { ask, catalog_of, found }
+import ./samples { address_lines, ask, catalog_of, found }
 
 const head = "$ORIGIN example.org.\n@ 60 IN SOA ns admin 1 2 3 4 5\n"
 
@@ -66,6 +66,45 @@ test complaint {
 test "a carriage return doesn't hide a record, or end up in one" {
   line = each("x TXT a ; old\ry A 10.0.0.1\n", "x TXT a\ry A 10.0.0.1\n", "x TXT a\\\r\n")
   expect complaint(head + line).starts_with("3: ")
+}
+
+const too_large = "the name's records of this type come to over 65000 bytes"
+
+test "a name can have 4,062 addresses, however often they're repeated, but not 4,063" {
+  full = head + address_lines("big", 4062) + "big 9 A 10.1.0.0\nbig 60 TXT other\n"
+  expect sets_at(full, "big.example.org") == ["a 9 x4062", "txt 60 x1"]
+  expect complaint(full + "www A 10.0.0.1\nbig A 10.0.0.1\nbig A 10.0.0.2") == "4068: {too_large}"
+}
+
+// The strings of a TXT record that counts as this many bytes.
+fn strings_counting(size: Int) -> Text {
+  "{"x".repeat(99)} ".repeat((size - 12) / 100) + `"" `.repeat((size - 12) % 100)
+}
+
+test "a set can have exactly 65,000 bytes, in one record or in several, even if it's hidden" {
+  owner = each("www", "*", "hidden.lab")
+  start = head + "lab NS ns\n"
+  expect complaint(start + "{owner} TXT {strings_counting(65_000)}") == "none"
+  expect complaint(start + "{owner} TXT {strings_counting(65_001)}") == "4: {too_large}"
+
+  first = start + "{owner} TXT {strings_counting(40_000)}\n"
+  expect complaint(first + " TXT {strings_counting(25_000)}") == "none"
+  expect complaint(first + " TXT (\n{strings_counting(25_001)} )") == "5: {too_large}"
+}
+
+test "a record counts as 12 bytes and its value, with its names in full" {
+  // With four digits in place of the #, a host's name takes 82 bytes.
+  host = "#.{"h".repeat(63)}"
+  (record, size) = each(
+    ("AAAA ::#", 28),
+    ("NS {host}", 94),
+    ("PTR {host}", 94),
+    ("MX 1 {host}", 96),
+    ("SRV 1 2 3 {host}", 100),
+  )
+  count = 65_000 / size + 1
+  lines = List.filled_by(count, i => "www {record.replace("#", "{1000 + i}")}\n")
+  expect complaint(head + lines.join("")) == "{2 + count}: {too_large}"
 }
 
 // A value as it's written in a file, and as a caller is shown it.

@@ -24,10 +24,11 @@ def write_zone():
             zone.write(f"host{i}.floor{i % 100} A {socket.inet_ntoa(address_of(i))}\n")
         for i in range(10_000):
             zone.write(f"alias{i} CNAME alias{i + 1}\n")
+        for i in range(1_800):  # Each of these sets is near the limit of 65,000 bytes.
             zone.write(f"mail MX 1 host{i}.floor{i % 100}\n")
             zone.write(f"lab NS ns{i}.lab\n")
         zone.write("full TXT" + f" {'x' * 255}" * 15 + f" {'x' * 206}\n")
-        zone.write("huge TXT" + f" {'x' * 255}" * 255 + "\n")
+        zone.write("huge TXT" + f" {'x' * 255}" * 253 + f" {'x' * 219}\n")
         zone.write("a." * 125 + "lan. A 10.0.0.1\n")
 
 
@@ -98,6 +99,7 @@ def check_damaged_files():
         (good.replace(b"host0.floor0 A", b"host0.floor0 ( A"), 4),
         (head + b"a." * 2_000_000 + b" A 10.0.0.1", 4),
         (head + b"x TXT" + b' ""' * 1_000_000, 4),
+        (head + b"".join(b"x AAAA ::%x:%x\n" % divmod(i, 65536) for i in range(160_000)), 2325),
         (head + b"x " + b"1s" * 2_000_000 + b"1 A 10.0.0.1", 4),
         (head + b"\n" * 4_000_000 + bytes(range(128, 256)), 4_000_004),
     ]:
