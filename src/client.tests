@@ -72,7 +72,7 @@ pub data Response {
 
 type Labels = List<List<u8>>
 
-// Every ending of the names that have been read from a reply.
+// Every ending of the names that have been read from a reply, if a pointer can reach it.
 type Endings = Set<Labels>
 
 // Fails the test unless the bytes are exactly one well-formed reply, with its names compressed.
@@ -158,7 +158,12 @@ fn read_name(
   last_size = if spelled < labels.size { 2 } else { 1 }
   expect input.position() - start == labels[..spelled].sum(label => 1 + label.size) + last_size
 
-  seen.extend(endings)
+  var offset = start
+  for i, label in labels[..spelled] {
+    if offset < 16_384 { _ = seen.add(endings[i]) }
+    offset += 1 + label.size
+  }
+
   labels.map(label => "{label.utf8_lossy()}.").join("")
 }
 

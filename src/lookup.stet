@@ -2,7 +2,7 @@
 import ./catalog { Catalog }
 import ./name { Label, Name, is_within }
 import ./record { Kind, NamedSet, RecordSet, record_count }
-import ./reply { Reply, max_size }
+import ./reply { Reply, Transport }
 import ./rules {
   are_addresses, calls_for, concludes, denies_truly, final_name, has_glue, has_no_repeats,
   has_no_strays, includes, is_answered, is_chain, is_delegated, is_ours, is_referral, is_referred,
@@ -15,9 +15,9 @@ const any_type: u16 = 255
 
 // A record takes 12 bytes at least, so a reply with this many is sure to be truncated, and looking
 // for more couldn't change it.
-const max_records = max_size / 12
+fn max_records(transport: Transport) -> Int { transport.max_size / 12 }
 
-pub fn answer(catalog: Catalog, name: [Label], type_code: u16) -> Reply {
+pub fn answer(catalog: Catalog, name: [Label], type_code: u16, transport: Transport) -> Reply {
   claim denies_truly(catalog, name, result)
   claim if result.status == :no_such_name and catalog.has(name) { record_count(result.answers) > 0 }
 
@@ -25,13 +25,13 @@ pub fn answer(catalog: Catalog, name: [Label], type_code: u16) -> Reply {
   claim is_answered(catalog, name, type_code, result.answers)
 
   // A delegated name gets a referral, whether it was asked for or is a target.
-  claim is_referred(catalog, name, type_code, result)
+  claim is_referred(catalog, name, type_code, transport, result)
   claim if catalog.zone_for(name) is some(zone) and must_refer(zone, name, type_code) {
     result.answers.is_empty() and is_referral(result, zone, name)
   }
 
   claim is_chain(catalog, name, type_code, result.answers) and has_no_repeats(result.answers)
-  claim result.answers.size >= too_many
+  claim result.answers.size >= too_many(transport)
     or concludes(catalog, final_name(name, type_code, result.answers), type_code, result)
   claim result.is_authoritative == is_ours(catalog, name, type_code)
 
@@ -39,14 +39,14 @@ pub fn answer(catalog: Catalog, name: [Label], type_code: u16) -> Reply {
   claim are_addresses(catalog, result.glue) and are_addresses(catalog, result.extras)
   claim has_no_strays(catalog, result)
   claim every servers in result.authority {
-    servers.set.values.size >= too_many
+    servers.set.values.size >= too_many(transport)
       or has_glue(catalog, servers.owner, servers.set.values, result.glue)
   }
 
   if catalog.zone_for(name) is none { return Reply { status: :refused } }
 
   var reply = Reply { status: :no_error, is_authoritative: true }, current = name
-  for step in 0..max_records {
+  for step in 0..max_records(transport) {
     invariant reply.answers.size == step and leads_to(name, reply.answers, current)
     invariant step == 0 or is_answered(catalog, name, type_code, reply.answers)
     invariant step == 0 or (catalog.zone_for(name) is some(first) and not first.delegates(name))
@@ -71,7 +71,7 @@ pub fn answer(catalog: Catalog, name: [Label], type_code: u16) -> Reply {
       :exact(sets) | :wildcard(sets) => {
         wanted = sets_of_type(current, sets, type_code)
         if not wanted.is_empty() {
-          extras = helpful_addresses(catalog, wanted)
+          extras = helpful_addresses(catalog, wanted, transport)
           return Reply { ..reply, answers: reply.answers + wanted, extras }
         }
 
@@ -82,7 +82,7 @@ pub fn answer(catalog: Catalog, name: [Label], type_code: u16) -> Reply {
         if is_loop { return Reply { ..reply, status: :server_failure } }
         current = target
       }
-      :delegated(delegation) => return referral(catalog, reply.answers, delegation)
+      :delegated(delegation) => return referral(catalog, reply.answers, delegation, transport)
       :missing => return Reply { ..reply, status: :no_such_name, authority: [negative_soa(zone)] }
     }
   }
@@ -90,9 +90,15 @@ pub fn answer(catalog: Catalog, name: [Label], type_code: u16) -> Reply {
   reply
 }
 
-pub proof fn answer_is_right(catalog: Catalog, name: [Label], type_code: u16, given: Reply) {
-  require identical(given, answer(catalog, name, type_code))
-  claim is_right(catalog, name, type_code, given)
+pub proof fn answer_is_right(
+  catalog: Catalog,
+  name: [Label],
+  type_code: u16,
+  transport: Transport,
+  given: Reply,
+) {
+  require identical(given, answer(catalog, name, type_code, transport))
+  claim is_right(catalog, name, type_code, transport, given)
 }
 
 // If another zone begins at this name, whether or not it's ours, returns our zone that ends there.
@@ -110,7 +116,12 @@ fn parent_zone(catalog: Catalog, name: [Label]) -> read Zone? {
 }
 
 // The authoritative flag is about the name that was asked for, which is ours only if it's an alias.
-fn referral(catalog: Catalog, take aliases: List<NamedSet>, delegation: Delegation) -> Reply {
+fn referral(
+  catalog: Catalog,
+  take aliases: List<NamedSet>,
+  delegation: Delegation,
+  transport: Transport,
+) -> Reply {
   proved require delegation.servers.kind == :ns
   claim result.status == :no_error and result.is_authoritative == (aliases.size > 0)
   claim identical(result.answers, aliases)
@@ -122,7 +133,7 @@ fn referral(catalog: Catalog, take aliases: List<NamedSet>, delegation: Delegati
   claim has_glue(
     catalog,
     delegation.domain,
-    delegation.servers.values.first_items(too_many),
+    delegation.servers.values.first_items(too_many(transport)),
     result.glue,
   )
 
@@ -134,7 +145,7 @@ fn referral(catalog: Catalog, take aliases: List<NamedSet>, delegation: Delegati
   }
 
   // A caller has no other way to find a server that's inside the subdomain (RFC 9471).
-  for value in delegation.servers.values.first_items(max_records) {
+  for value in delegation.servers.values.first_items(max_records(transport)) {
     host = value.host() else continue
     addresses = addresses_of(catalog, host, may_use_glue: true)
     if is_within(host, delegation.domain) {
@@ -148,7 +159,11 @@ fn referral(catalog: Catalog, take aliases: List<NamedSet>, delegation: Delegati
 }
 
 // The addresses of the hosts that the answers name, which save the caller another query.
-fn helpful_addresses(catalog: Catalog, take answers: List<NamedSet>) -> List<NamedSet> {
+fn helpful_addresses(
+  catalog: Catalog,
+  take answers: List<NamedSet>,
+  transport: Transport,
+) -> List<NamedSet> {
   claim are_addresses(catalog, result)
   claim every named in result { calls_for(catalog, old answers, named.owner) }
 
@@ -158,7 +173,7 @@ fn helpful_addresses(catalog: Catalog, take answers: List<NamedSet>) -> List<Nam
   }
 
   for answer in answers {
-    for value in answer.set.values.first_items(max_records) {
+    for value in answer.set.values.first_items(max_records(transport)) {
       host = value.host() else continue
       if seen.has(host) { continue }
 

@@ -8,7 +8,7 @@ import serving
 import system
 import tasks
 import ./catalog { Catalog }
-import ./reply
+import ./reply { Transport }
 import ./responder
 import ./zone_file
 
@@ -64,7 +64,7 @@ fn next_datagram(socket: net.Socket) -> tasks.Next<Datagram> {
   var bytes = List<u8>()
 
   // A longer datagram is dropped.
-  match Udp.receive(socket, edit bytes, reply.max_size) {
+  match Udp.receive(socket, edit bytes, Transport.udp.max_size) {
     :ok(_, sender) => :ok(Datagram { sender, bytes })
     :refused | :timed_out => :not_yet
     :closed | :canceled | :malformed => :done
@@ -74,14 +74,14 @@ fn next_datagram(socket: net.Socket) -> tasks.Next<Datagram> {
 fn answer(socket: net.Socket, catalog: Catalog, datagram: Datagram) {
   // The reply is to this datagram, goes to its sender, and is sent once.
   claim before Udp.reply(_, receiver, _) { receiver == datagram.sender }
-  claim before responder.respond(zones, asked) {
-    identical(zones, catalog) and asked == datagram.bytes
+  claim before responder.respond(zones, asked, transport) {
+    identical(zones, catalog) and asked == datagram.bytes and transport == :udp
   }
 
   claim responder.respond called
   claim Udp.reply.calls.size == if responder.respond returned some(_) { 1 } else { 0 }
 
-  bytes = responder.respond(catalog, datagram.bytes) else return
+  bytes = responder.respond(catalog, datagram.bytes, :udp) else return
   _ = Udp.reply(socket, datagram.sender, bytes)  // If it's lost, the caller asks again.
 }
 

@@ -186,7 +186,10 @@ fn expect_model_answers(files: [File], names: [Text]) {
   catalog = catalog_of(zones.map(zone => (zone.0, zone.1[..])))
   for name in Set.of(names) {
     for type_name in type_names {
-      var response = client.decode(send(catalog, client.edns_query(name, type_name, 4096)))
+      bytes = send(catalog, client.edns_query(name, type_name, 4096))
+      expect send(catalog, client.edns_query(name, type_name, 512), :tcp) == bytes
+
+      var response = client.decode(bytes)
       var model = expected(files, name, type_name)
       response.additional.sort()
       model.additional.sort()
@@ -256,7 +259,7 @@ test "a damaged query gets a well-formed reply, or none" (changes: List<(u8, u8)
     datagram[2 + Int(position) % (datagram.size - 2)] = byte
   }
 
-  match responder.respond(lan("* MX 1 mail\n A 10.0.0.1"), datagram) {
+  match responder.respond(lan("* MX 1 mail\n A 10.0.0.1"), datagram, each(:udp, :tcp)) {
     some(bytes) => _ = client.decode(bytes)
     none => expect datagram[2] >= 0x80
   }

@@ -1,4 +1,4 @@
-// Reads a query from a datagram (RFC 1035, section 4.1).
+// Reads a query from a message (RFC 1035, section 4.1).
 import cursor { Cursor }
 import ./name { Label, Name, max_name_size }
 import ./wire { full_name_end, has_labels, labels_size }
@@ -36,21 +36,21 @@ data Malformed {}
 
 pub fn Header.is_standard_query(self) -> Bool { (@flags >> 11) & 0xf == 0 }
 
-// Returns none for a datagram that must get no reply. That includes a response, since two servers
+// Returns none for a message that must get no reply. That includes a response, since two servers
 // that replied to each other's replies would never stop.
-pub fn parse(datagram: [u8]) -> Query? {
+pub fn parse(message: [u8]) -> Query? {
   claim if result is some(asked) {
-    datagram.be16(0) == asked.header.id and datagram.be16(2) == asked.header.flags
+    message.be16(0) == asked.header.id and message.be16(2) == asked.header.flags
   }
 
-  claim if result?.question is some(question) { appears_at(datagram, question.bytes, header_size) }
+  claim if result?.question is some(question) { appears_at(message, question.bytes, header_size) }
 
-  if datagram.size < header_size { return none }
-  header = Header { id: try datagram.be16(0), flags: try datagram.be16(2) }
+  if message.size < header_size { return none }
+  header = Header { id: try message.be16(0), flags: try message.be16(2) }
   if header.flags & response_flag != 0 { return none }
 
   var edns: Edns? = none
-  question: Question? = read_sections(datagram[4..], edit edns) catch _ { none }
+  question: Question? = read_sections(message[4..], edit edns) catch _ { none }
   Query { header, question, edns }
 }
 

@@ -1,4 +1,4 @@
-// What a reply says, and how it's written as a datagram.
+// What a reply says, and how it's written as a message.
 import ./query { Edns, Query, opt_type }
 import ./record { NamedSet, record_count }
 import ./wire { bytes_end, first_sets_end, has_some_sets }
@@ -23,8 +23,13 @@ pub data Reply {
   extras: List<NamedSet> = [],  // addresses that are only sent if there's room
 }
 
-const plain_size = 512     // Every caller accepts this much.
-pub const max_size = 4096  // of a query or a reply, as is announced to callers
+// How a query and its reply travel, and the most bytes that either can have.
+pub table Transport | max_size: u16 {
+  udp               | 4096
+  tcp               | 65_535
+}
+
+const plain_size = 512  // Every caller accepts this much.
 const opt_size = 11
 
 const response_flag: u16 = 0x8000
@@ -35,10 +40,11 @@ const dnssec_ok_flag: u16 = 0x8000
 // A reply repeats the query's opcode, and its "recursion desired" and "checking disabled" flags.
 const repeated_flags: u16 = 0x7910
 
-// A size under 512 counts as 512 (RFC 6891, section 6.2.5).
-fn size_limit(query: Query) -> Int {
+// The caller's size is only about UDP, and one under 512 counts as 512 (RFC 6891, section 6.2.5).
+fn size_limit(query: Query, transport: Transport) -> Int {
+  if transport == :tcp { return transport.max_size }
   edns = query.edns else return plain_size
-  Int(edns.max_size).clamp(plain_size, max_size)
+  Int(edns.max_size).clamp(plain_size, transport.max_size)
 }
 
 // For the claims, these read a header as a caller does (RFC 1035, section 4.1.1).
@@ -50,8 +56,11 @@ pub spec fn answers_in(bytes: [u8]) -> Int { bytes.be16(6) else 0 }
 pub spec fn authority_in(bytes: [u8]) -> Int { bytes.be16(8) else 0 }
 spec fn additional_in(bytes: [u8]) -> Int { bytes.be16(10) else 0 }
 
-pub spec fn is_acceptable(size: Int, query: Query) -> Bool {
-  size <= 512 or (query.edns is some(edns) and size <= min(edns.max_size, 4096))
+pub spec fn is_acceptable(size: Int, query: Query, transport: Transport) -> Bool {
+  match transport {
+    :udp => size <= 512 or (query.edns is some(edns) and size <= min(edns.max_size, 4096))
+    :tcp => size <= 65_535
+  }
 }
 
 // Whether the header is that of a response to the query, with the reply's flag and code. Only a
@@ -122,18 +131,18 @@ pub spec fn conveys(bytes: [u8], query: Query, reply: Reply) -> Bool {
     and (says_truncated(bytes) or is_complete(bytes, query, reply))
 }
 
-pub fn encode(query: Query, reply: Reply) -> List<u8> {
-  claim is_acceptable(result.size, query)
+pub fn encode(query: Query, reply: Reply, transport: Transport) -> List<u8> {
+  claim is_acceptable(result.size, query, transport)
 
   // No set is sent in part, and nothing that's required is left out without saying so.
   claim is_whole_sets(answers_in(result), reply.answers)
   claim is_whole_sets(authority_in(result), reply.authority)
   claim conveys(result, query, reply)
 
-  // This is why a search can stop at a few hundred records.
+  // This is why a search can stop at a certain number of records.
   claim 12 + (answers_in(result) + authority_in(result)) * min_record_size
     <= result.size
-    <= max_size
+    <= transport.max_size
 
   // "No such name" never comes without the aliases that show which name is meant.
   claim if says_no_such_name(result) {
@@ -142,7 +151,7 @@ pub fn encode(query: Query, reply: Reply) -> List<u8> {
 
   // The OPT record comes last, and even a truncated reply has it.
   opt_count = if query.edns is none { 0 } else { 1 }
-  body = write_body(query, reply, size_limit(query) - opt_count * opt_size)
+  body = write_body(query, reply, size_limit(query, transport) - opt_count * opt_size)
 
   // After aliases, "no such name" is about the last one's target. If any were left out, it would
   // seem to be about an alias, which does exist.
@@ -240,7 +249,7 @@ fn flags_for(query: Query, status: Status, is_authoritative: Bool, is_truncated:
 fn put_opt(edit bytes: List<u8>, edns: Edns, status: Status) {
   bytes.push(0)  // Its name is the root.
   bytes.put_be16(opt_type)
-  bytes.put_be16(max_size)
+  bytes.put_be16(Transport.udp.max_size)
   bytes.push(u8(status.code >> 4))             // The header only has room for the low four bits.
   bytes.push(0)                                // the version
   bytes.put_be16(edns.flags & dnssec_ok_flag)  // RFC 3225 has this flag repeated.

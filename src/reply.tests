@@ -13,11 +13,13 @@ fn texts(sizes: [Int]) -> RecordSet {
 
 fn encoded(answers: [RecordSet], authority: [RecordSet] = []) -> List<u8> {
   request = query.parse(client.query("x", "TXT")) else panic("the query is valid")
-  encode(request, Reply {
+  reply = Reply {
     status: :no_error,
     answers: answers.map(set => NamedSet { owner, set }),
     authority: authority.map(set => NamedSet { owner, set }),
-  })
+  }
+
+  encode(request, reply, :udp)
 }
 
 test "each set goes in its section" {

@@ -1,11 +1,11 @@
-// Turns a datagram into its reply.
+// Turns a message into its reply.
 import ./catalog { Catalog }
 import ./lookup
 import ./query { Query, Question }
 import ./record { NamedSet, internet_class, record_count }
 import ./reply {
-  Reply, Status, answers_in, authority_in, code_in, conveys, is_acceptable, says_authoritative,
-  says_no_such_name, says_truncated,
+  Reply, Status, Transport, answers_in, authority_in, code_in, conveys, is_acceptable,
+  says_authoritative, says_no_such_name, says_truncated,
 }
 import ./rules { gives_own, is_right, is_too_long, must_refer }
 import ./wire { set_end }
@@ -13,44 +13,44 @@ import ./zone { Zone }
 
 const any_class: u16 = 255
 
-// Returns none if the datagram gets no reply.
-pub fn respond(catalog: Catalog, datagram: [u8]) -> List<u8>? {
+// Returns none if the message gets no reply.
+pub fn respond(catalog: Catalog, message: [u8], transport: Transport) -> List<u8>? {
   claim never panics
   claim terminates
-  claim (result is none) == (datagram.size < 12 or datagram[2] >= 0x80)
-  claim if result is some(bytes) and query.parse(datagram) is some(asked) {
-    is_acceptable(bytes.size, asked)
+  claim (result is none) == (message.size < 12 or message[2] >= 0x80)
+  claim if result is some(bytes) and query.parse(message) is some(asked) {
+    is_acceptable(bytes.size, asked, transport)
   }
 
   // If the name exists, the reply only says "no such name" of the target of an alias that it shows.
-  claim if result is some(bytes) and query.parse(datagram)?.question is some(question) {
+  claim if result is some(bytes) and query.parse(message)?.question is some(question) {
     if catalog.has(question.name) and says_no_such_name(bytes) { answers_in(bytes) > 0 }
   }
 
-  claim if result is some(bytes) and query.parse(datagram) is some(asked) {
+  claim if result is some(bytes) and query.parse(message) is some(asked) {
     if ordinary_question(asked) is some(question) {
       // The bytes convey a reply that keeps all the rules.
-      answer = lookup.answer(catalog, question.name, question.type_code)
+      answer = lookup.answer(catalog, question.name, question.type_code, transport)
       conveys(bytes, asked, answer)
-        and is_right(catalog, question.name, question.type_code, answer)
-        and (says_truncated(bytes) or not is_too_long(answer))
+        and is_right(catalog, question.name, question.type_code, transport, answer)
+        and (says_truncated(bytes) or not is_too_long(answer, transport))
         and does_no_harm(bytes, catalog, question)
     } else {
       any status: Status { is_error(status) and conveys(bytes, asked, Reply { status }) }
     }
   }
 
-  request = try query.parse(datagram)
-  chosen = reply_to(catalog, request)
-  encoded = reply.encode(request, chosen)
-  proof rules.too_long_has_many_records(chosen)
-  proof keeps_rules(encoded, catalog, request, chosen)
+  request = try query.parse(message)
+  chosen = reply_to(catalog, request, transport)
+  encoded = reply.encode(request, chosen, transport)
+  proof rules.too_long_has_many_records(chosen, transport)
+  proof keeps_rules(encoded, catalog, request, transport, chosen)
   encoded
 }
 
-fn reply_to(catalog: Catalog, request: Query) -> Reply {
+fn reply_to(catalog: Catalog, request: Query, transport: Transport) -> Reply {
   claim if ordinary_question(request) is some(question) {
-    identical(result, lookup.answer(catalog, question.name, question.type_code))
+    identical(result, lookup.answer(catalog, question.name, question.type_code, transport))
   } else {
     is_error(result.status) and identical(result, Reply { status: result.status })
   }
@@ -64,7 +64,7 @@ fn reply_to(catalog: Catalog, request: Query) -> Reply {
 
   // These ask for a zone transfer, or for the obsolete groups of mail records.
   if question.type_code is 251..=254 { return Reply { status: :not_implemented } }
-  lookup.answer(catalog, question.name, question.type_code)
+  lookup.answer(catalog, question.name, question.type_code, transport)
 }
 
 // ## Terms and lemmas for the claims
@@ -121,15 +121,21 @@ proof fn own_set_is_shown(bytes: [u8], zone: Zone, asked: Query, question: Quest
   claim shows_own(bytes, zone, question)
 }
 
-proof fn keeps_rules(bytes: [u8], catalog: Catalog, asked: Query, given: Reply) {
-  require identical(given, reply_to(catalog, asked)), conveys(bytes, asked, given)
+proof fn keeps_rules(
+  bytes: [u8],
+  catalog: Catalog,
+  asked: Query,
+  transport: Transport,
+  given: Reply,
+) {
+  require identical(given, reply_to(catalog, asked, transport)), conveys(bytes, asked, given)
   claim if ordinary_question(asked) is some(question) {
-    is_right(catalog, question.name, question.type_code, given)
+    is_right(catalog, question.name, question.type_code, transport, given)
       and does_no_harm(bytes, catalog, question)
   }
 
   question = ordinary_question(asked) else return
-  lookup.answer_is_right(catalog, question.name, question.type_code, given)
+  lookup.answer_is_right(catalog, question.name, question.type_code, transport, given)
   zone = catalog.zone_for(question.name) else return
   if must_refer(zone, question.name, question.type_code) {
     prove record_count(given.authority) > 0 and given.answers.is_empty()
@@ -139,7 +145,7 @@ proof fn keeps_rules(bytes: [u8], catalog: Catalog, asked: Query, given: Reply) 
       prove given.answers.is_empty() or given.answers[0].owner == question.name
     }
   } else if zone.has(question.name) {
-    rules.no_wildcard_overrides(catalog, zone, question.name, question.type_code, given)
+    rules.no_wildcard_overrides(catalog, zone, question.name, question.type_code, transport, given)
     own_set_is_shown(bytes, zone, asked, question, given)
   }
 }

@@ -1,7 +1,12 @@
 import ./client { message, opt, question }
 import ./samples { ask, lan, send }
 
-fn reply_for(datagram: [u8]) -> List<u8>? { respond(lan(""), datagram) }
+// Fails the test unless both transports give the same reply.
+fn reply_for(datagram: [u8]) -> List<u8>? {
+  bytes = respond(lan(""), datagram, :udp)
+  expect respond(lan(""), datagram, :tcp) == bytes
+  bytes
+}
 
 fn format_error() -> List<u8> { message(0x8001, [0, 0, 0, 0], []) }
 

@@ -3,37 +3,46 @@
 import ./catalog { Catalog }
 import ./name { Label, Name, is_within }
 import ./record { NamedSet, RecordSet, Value, record_count }
-import ./reply { Reply, Status }
+import ./reply { Reply, Status, Transport }
 import ./zone { Zone, is_well_grouped }
 
 const ds_type: u16 = 43
 const any_type: u16 = 255
 
 // No reply has room for this many records.
-pub const too_many = 341
+pub spec fn too_many(transport: Transport) -> Int {
+  if transport == :udp { 341 } else { 5461 }
+}
 
 // Whether the reply keeps every rule below. `too_many` only excuses one that can't be sent whole.
-pub spec fn is_right(catalog: Catalog, name: [Label], type_code: u16, reply: Reply) -> Bool {
+pub spec fn is_right(
+  catalog: Catalog,
+  name: [Label],
+  type_code: u16,
+  transport: Transport,
+  reply: Reply,
+) -> Bool {
   denies_truly(catalog, name, reply)
     and (every named in reply.answers { is_rightful(catalog, named) })
     and is_answered(catalog, name, type_code, reply.answers)
-    and is_referred(catalog, name, type_code, reply)
+    and is_referred(catalog, name, type_code, transport, reply)
     and has_no_repeats(reply.answers)
     and is_chain(catalog, name, type_code, reply.answers)
-    and (reply.answers.size >= too_many
+    and (reply.answers.size >= too_many(transport)
       or concludes(catalog, final_name(name, type_code, reply.answers), type_code, reply))
     and reply.is_authoritative == is_ours(catalog, name, type_code)
     and are_addresses(catalog, reply.glue)
     and are_addresses(catalog, reply.extras)
     and has_no_strays(catalog, reply)
     and every servers in reply.authority {
-      servers.set.values.size >= too_many
+      servers.set.values.size >= too_many(transport)
         or has_glue(catalog, servers.owner, servers.set.values, reply.glue)
     }
 }
 
-pub spec fn is_too_long(reply: Reply) -> Bool {
-  reply.answers.size >= too_many or reply.authority.any(named => named.set.values.size >= too_many)
+pub spec fn is_too_long(reply: Reply, transport: Transport) -> Bool {
+  reply.answers.size >= too_many(transport)
+    or reply.authority.any(named => named.set.values.size >= too_many(transport))
 }
 
 // ## What must never happen
@@ -91,10 +100,16 @@ pub spec fn must_refer(zone: Zone, name: [Label], type_code: u16) -> Bool {
 }
 
 // Whether the reply is a referral, if its aliases lead into a delegated subdomain.
-pub spec fn is_referred(catalog: Catalog, name: [Label], type_code: u16, reply: Reply) -> Bool {
+pub spec fn is_referred(
+  catalog: Catalog,
+  name: [Label],
+  type_code: u16,
+  transport: Transport,
+  reply: Reply,
+) -> Bool {
   end = final_name(name, type_code, reply.answers)
   zone = catalog.zone_for(end) else return true
-  reply.answers.size >= too_many
+  reply.answers.size >= too_many(transport)
     or not must_refer(zone, end, type_code)
     or is_referral(reply, zone, end)
 }
@@ -260,9 +275,9 @@ pub spec fn has_glue(
 
 // ## What follows from the rules
 
-pub proof fn too_long_has_many_records(reply: Reply) {
-  claim if is_too_long(reply) {
-    record_count(reply.answers) + record_count(reply.authority) >= too_many
+pub proof fn too_long_has_many_records(reply: Reply, transport: Transport) {
+  claim if is_too_long(reply, transport) {
+    record_count(reply.answers) + record_count(reply.authority) >= too_many(transport)
   }
 }
 
@@ -271,9 +286,10 @@ pub proof fn no_wildcard_overrides(
   zone: Zone,
   name: [Label],
   type_code: u16,
+  transport: Transport,
   reply: Reply,
 ) {
-  require is_right(catalog, name, type_code, reply)
+  require is_right(catalog, name, type_code, transport, reply)
   require catalog.zone_for(name) is some(closest) and identical(closest, zone)
   require zone.has(name) and not zone.delegates(name)
   claim gives_own(zone, name, type_code, reply)

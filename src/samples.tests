@@ -1,6 +1,7 @@
 // Builds zones for the tests, and asks about them as a caller would.
 import ./catalog { Catalog }
 import ./client { Response }
+import ./reply { Transport }
 import ./responder
 import ./zone_file
 
@@ -28,12 +29,12 @@ pub fn catalog_of(zones: [(Str, Str)]) -> Catalog {
 
 pub fn lan(records: Str) -> Catalog { catalog_of([("lan", records)]) }
 
-pub fn send(catalog: Catalog, datagram: [u8]) -> List<u8> {
-  responder.respond(catalog, datagram) else panic("there was no reply")
+pub fn send(catalog: Catalog, message: [u8], transport: Transport = :udp) -> List<u8> {
+  responder.respond(catalog, message, transport) else panic("there was no reply")
 }
 
-pub fn ask(catalog: Catalog, name: Str, type_name: Str) -> Response {
-  client.decode(send(catalog, client.query(name, type_name)))
+pub fn ask(catalog: Catalog, name: Str, type_name: Str, transport: Transport = :udp) -> Response {
+  client.decode(send(catalog, client.query(name, type_name), transport))
 }
 
 pub fn found(answers: [Text]) -> Response { Response { status: "NOERROR aa", answers } }

@@ -7,12 +7,13 @@ import ./wire {
   name_end, record_end, records_end, set_end, strings_bytes, value_end,
 }
 
-// There's room for a header and the longest question, and a pointer's 14 bits reach everywhere.
-pub type Limit = Int where 271 <= it <= 0x4000
+// There's room for a header and the longest question.
+pub type Limit = Int where 271 <= it <= 0xffff
 
 pub const min_record_size = 12  // the root's name, ten bytes of fields and one of value
 
 const pointer_tag: u16 = 0xc000
+const pointer_reach = 0x4000  // A pointer has 14 bits.
 
 pub type Writer {
   pub readonly limit: Limit,
@@ -21,7 +22,7 @@ pub type Writer {
   offsets: Map<Name, u16> = Map(),  // where each name that can be pointed to is in the reply
 }
   claim every _, offset in @offsets {
-    header_size <= offset < min(@limit, header_size + @body.size)
+    header_size <= offset < min(pointer_reach, header_size + @body.size)
   }
 
 // The claims about bytes hold of every message that the body could become part of. That way, they
@@ -327,12 +328,11 @@ fn Writer.remember_endings(edit self, name: [Label], at: Size) {
   }
 }
 
-// A name that's past the limit is about to be removed, so nothing needs to point to it. A name's
-// first copy is kept, so that the caller's own name stays in the case that it chose.
+// A name's first copy is kept, so that the caller's own name stays in the case that it chose.
 fn Writer.remember(edit self, name: [Label], offset: Size) {
   proved require header_size <= offset < @end()
 
-  if offset < @limit { _ = @offsets.get_or_insert(name, u16(offset)) }
+  if offset < pointer_reach { _ = @offsets.get_or_insert(name, u16(offset)) }
 }
 
 fn Writer.put_string(edit self, bytes: [u8]) {
