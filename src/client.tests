@@ -52,6 +52,16 @@ pub fn edns_query(name: Str, type_name: Str, size: u16) -> List<u8> {
   message(0, [1, 0, 0, 1], question(name, type_name) + opt(size))
 }
 
+// Over TCP, each message follows its length.
+pub fn framed(bytes: [u8]) -> List<u8> { [u8(bytes.size / 256), u8(bytes.size % 256)] + bytes }
+
+// Fails the test unless the stream is whole messages.
+pub fn unframed(stream: [u8]) -> List<List<u8>> {
+  var input = cursor.new(stream), messages = List<List<u8>>()
+  while not input.is_at_end() { messages.push(copy input.bytes(input.be16())) }
+  messages
+}
+
 const status_names: Map<Int, Text> = Map.of_pairs([
   (0, "NOERROR"),
   (1, "FORMERR"),

@@ -1,15 +1,17 @@
 // nameserver --listen HOST:PORT --zone FILE [--zone FILE ...]
 //
-// An authoritative DNS server over UDP.
+// An authoritative DNS server over UDP and TCP.
 import cli
 import io
 import net
 import serving
 import system
 import tasks
+import server/listener
 import ./catalog { Catalog }
 import ./reply { Transport }
 import ./responder
+import ./tcp
 import ./zone_file
 
 data Options {
@@ -21,10 +23,13 @@ Options is cli.Cli { zone as "--zone" }
 
 data BadZone { reason: LogLine }
 
+data Sockets { tcp: net.Conn, udp: net.Socket }
+
 data Datagram { sender: net.Peer, bytes: List<u8> }
 
 // The server doesn't listen unless every zone file was read, and none had a mistake.
-claim before net.listen_udp { load_zones returned _ }
+claim before Net.listen { load_zones returned _ }
+claim before Udp.listen { load_zones returned _ }
 
 fn load_zones(files: [cli.File]) -> Catalog fails BadZone {
   claim if succeeds {
@@ -85,14 +90,35 @@ fn answer(socket: net.Socket, catalog: Catalog, datagram: Datagram) {
   _ = Udp.reply(socket, datagram.sender, bytes)  // If it's lost, the caller asks again.
 }
 
-// Returns true if it was told to stop, and false if the socket failed.
-fn serve(socket: net.Socket, catalog: Catalog) -> Bool {
+// Returns once the socket has failed, or the task is canceled.
+fn serve_udp(socket: net.Socket, catalog: Catalog) {
   tasks.workers<Datagram>(
     limits: tasks.request_limits,
     () => next_datagram(socket),
     datagram => answer(socket, catalog, datagram),
   )
-  tasks.is_canceled()
+}
+
+// With port 0, the system picks a port that's free for TCP, and it may be taken for UDP.
+const max_port_picks = 100
+
+fn open_sockets(address: net.Address) -> Sockets {
+  var picks_left = if address.port.number() == 0 { max_port_picks } else { 1 }
+  loop {
+    stream = net.listen(address.host, address.port)
+    port = net.Port.of(local_port(stream)) else panic("a socket's port is in range")
+    picks_left -= 1
+    datagrams = net.listen_udp(address.host, port) catch e {
+      if picks_left == 0 { fail e }
+      continue
+    }
+
+    return Sockets { tcp: stream, udp: datagrams }
+  }
+}
+
+fn local_port(socket: net.Conn) -> Int {
+  LocalPort.of_conn(socket) else panic("an open TCP socket has a port")
 }
 
 fn main() -> u8 {
@@ -100,13 +126,9 @@ fn main() -> u8 {
   catalog = load_zones(options.zone) catch e { return io.report(2, "nameserver: {e.reason}") }
 
   _serving = serving.begin()
-  socket = net.listen_udp(options.listen.host, options.listen.port) catch e {
-    return io.report(1, "nameserver: {e}")
-  }
+  sockets = open_sockets(options.listen) catch e { return io.report(1, "nameserver: {e}") }
+  Console.line("listening on {options.listen.line_with_port(local_port(sockets.tcp))}")
 
-  port = LocalPort.of_socket(socket) else panic("an open UDP socket has a port")
-  Console.line("listening on {options.listen.line_with_port(port)}")
-  was_told_to_stop =
-    tasks.cancel_when(() => serve(socket, catalog), () => { _ = Signal.wait_for_term() })
-  if was_told_to_stop { 0 } else { io.report(1, "nameserver: the socket failed") }
+  tasks.cancel_when(() => serve_udp(sockets.udp, catalog), () => tcp.serve(sockets.tcp, catalog))
+  if listener.is_stopping() { 0 } else { io.report(1, "nameserver: a socket failed") }
 }

@@ -1,9 +1,12 @@
 // These tests run the real main on a simulated network and clock.
 import codec
 import tasks
-import server/scenarios { checkpoint, run_command, send_sigterm, udp_connect_to, write_bytes }
-import ./client
-import ./samples { found, zone_text }
+import server/scenarios {
+  checkpoint, listen_at, run_command, send_sigterm, start, udp_connect_to, udp_listen_at, wait,
+  write_bytes,
+}
+import ./client { framed, unframed }
+import ./samples { address_lines, found, zone_text }
 
 with scenarios
 
@@ -12,7 +15,7 @@ fn with_server(scenario: fn()) {
     main,
     settings: ["--listen", "127.0.0.1:8090", "--zone", "lan.zone", "--zone", "lab.zone"],
     files: [
-      ("lan.zone", zone_text("lan", "www A 10.0.0.1")),
+      ("lan.zone", zone_text("lan", "www A 10.0.0.1\n" + address_lines("pool", 80))),
       ("lab.zone", zone_text("lab", "www A 10.0.0.2")),
     ],
     scenario,
@@ -24,6 +27,15 @@ fn send(caller: Str, bytes: [u8]) -> List<u8> {
   udp_connect_to(caller, 8090)
   write_bytes(caller, bytes, 1s).bytes()
 }
+
+// Sends bytes on the named TCP connection, and returns the messages that come back.
+fn send_tcp(caller: Str, bytes: [u8]) -> List<List<u8>> {
+  unframed(write_bytes(caller, bytes, 200ms).bytes())
+}
+
+fn is_closed(caller: Str) -> Bool { write_bytes(caller, [], 10ms).is_closed() }
+
+fn www_query() -> List<u8> { framed(client.query("www.lan", "A")) }
 
 test "the server ignores noise, and goes on to reply to a query" {
   with_server(() => {
@@ -40,14 +52,107 @@ test "the server stops promptly when it's told to" {
   })
 }
 
+test "the server stops in time whatever connections are open, and can start again" {
+  with_server(() => {
+    _ = send_tcp("silent", [])
+    _ = send_tcp("idle", www_query())
+    _ = send_tcp("halfway", www_query()[..9])
+    since = checkpoint()
+    send_sigterm()
+    expect since.exit_codes() == [0] and checkpoint().at - since.at < 3000
+
+    start([])
+    expect send_tcp("ann", www_query()).size == 1
+  })
+}
+
+test "a reply that's truncated over UDP is whole over TCP, on the same port" {
+  with_server(() => {
+    asked = client.query("pool.lan", "A")
+    expect send("ann", asked).size == 26
+    expect send_tcp("bob", framed(asked)).map(bytes => bytes.size) == [1306]
+  })
+}
+
+test "a connection's replies come in order, however its bytes are split" {
+  question = client.question("www.lan", "A")
+  var messages = [
+    client.query("www.lan", "A"),
+    [],
+    client.message(0, [2, 0, 0, 0], question + question),
+    client.message(0x8000, [1, 0, 0, 0], question),
+    client.query("lan", "AXFR"),
+    client.query("lan", "A")[..11],
+    client.query("nope.lan", "A"),
+  ].list()
+  for i, edit message in messages {
+    if not message.is_empty() { message[1] = u8(i) }
+  }
+
+  stream = messages.flat_map(message => framed(message)) + www_query()[..13]
+  piece_size = each(1, 7, 1000)
+  with_server(() => {
+    var received = List<u8>()
+    for piece in stream.chunks(piece_size) { received += write_bytes("ann", piece, 5ms).bytes() }
+    replies = unframed(received + write_bytes("ann", [], 200ms).bytes())
+    expect replies.map(bytes => (Int(bytes[1]), Int(bytes[3]))) == [(0, 0), (2, 1), (4, 4), (6, 3)]
+    expect send_tcp("ann", www_query()[13..]).size == 1
+  })
+}
+
+test "a connection is closed after five seconds of silence" {
+  opening = each([], www_query(), framed([]))
+  with_server(() => {
+    _ = send_tcp("ann", opening)
+    wait(4500ms)
+    expect not is_closed("ann")
+    wait(600ms)
+    expect is_closed("ann")
+  })
+}
+
+test "a connection is closed if a message takes five seconds, however it trickles in" {
+  with_server(() => {
+    for at in 0..5 {
+      expect not write_bytes("ann", www_query()[at..at + 1], 950ms).is_closed()
+    }
+
+    expect write_bytes("ann", www_query()[5..6], 500ms).is_closed()
+  })
+}
+
+test "each message has five seconds of its own, even after a pause or one that got no reply" {
+  with_server(() => {
+    _ = send_tcp("ann", [])
+    for message in [framed("noise"), framed("noise"), www_query(), www_query()] {
+      wait(4s)
+      expect send_tcp("ann", message[..1]).is_empty()
+      wait(4s)
+      expect send_tcp("ann", message[1..]).size == if message == www_query() { 1 } else { 0 }
+    }
+  })
+}
+
+test "the server doesn't start unless it gets its port for both TCP and UDP" {
+  is_tcp_taken = each(true, false)
+  scenarios.run(main, autostart: false, files: [("good", zone_text("lan", ""))], () => {
+    if is_tcp_taken { listen_at("other", 8090) } else { udp_listen_at("other", 8090) }
+    outcome = run_command("--listen 127.0.0.1:8090 --zone good")
+    expect outcome.exit_code == 1 and outcome.stdout == ""
+  })
+}
+
 test "callers who ask at once each get their own answer" {
   with_server(() => {
-    names = ["www.lan", "www.lab", "www.lan"]
+    names = ["www.lan", "www.lab", "www.lan", "www.lab", "www.lan"]
     replies = simulate(only: [], () => {
-      tasks.map_index(3, i => send("caller-{i}", client.query(names[i], "A")))
+      tasks.map_index(5, i => {
+        asked = client.query(names[i], "A")
+        if i < 3 { send("caller-{i}", asked) } else { send_tcp("caller-{i}", framed(asked))[0] }
+      })
     })
 
-    for i, last_byte in [1, 2, 1] {
+    for i, last_byte in [1, 2, 1, 2, 1] {
       expect client.decode(replies[i]) == found(["{names[i]}. 60 A 10.0.0.{last_byte}"])
     }
   })

@@ -1,0 +1,48 @@
+// Answers queries over TCP, where each message follows its length (RFC 1035, section 4.2.2).
+import cores
+import net
+import server/listener { Connection }
+import ./catalog { Catalog }
+import ./responder
+
+const patience = 5s
+
+const options: listener.Options = listener.Options {
+  max_connections: 512,
+  files_per_connection: 0,
+  memory_per_connection: 256 << 10,  // the largest query and reply, and a buffer for each
+  idle_timeout: patience,
+  request_read_timeout: patience,
+  write_timeout: patience,
+  shutdown_timeout: 1s,
+  http: true,  // A query's length and id can be any bytes, even those that begin HTTP or TLS.
+}
+
+// Returns once the socket has closed, or the server has been told to stop.
+pub fn serve(socket: net.Conn, catalog: Catalog) {
+  listener.serve_on(
+    socket,
+    options,
+    () => Net.accept(socket),
+    connection => converse(edit connection, catalog),
+    (_, _) => {},
+  )
+}
+
+fn converse(edit connection: Connection, catalog: Catalog) {
+  loop {
+    connection.mark_idle()
+    answer_next(edit connection, catalog)
+  }
+}
+
+fn answer_next(edit connection: Connection, catalog: Catalog) {
+  size = connection.read_exact(2).be16(0) else panic("two bytes were read")
+  message = connection.read_exact(size)
+
+  // A large reply takes a while, so another thread works it out while this one answers datagrams.
+  outcome = cores.compute(() => responder.respond(catalog, message, :tcp))
+    else fail listener.EndReason.aborted
+  bytes = outcome else return
+  connection.send(concat([u16(bytes.size).be_bytes(), bytes]))
+}
