@@ -1,0 +1,239 @@
+#!/usr/bin/env python3
+"""Runs the built server on real TCP connections: the largest messages, and slow or hostile callers."""
+import os
+import select
+import socket
+import struct
+import subprocess
+import time
+from contextlib import ExitStack, contextmanager, suppress
+
+A, AXFR = 1, 252
+NOERROR, FORMERR, NXDOMAIN, NOTIMP = 0, 1, 3, 4
+ESTABLISHED = 1
+
+
+def write_zone():
+    with open("tcp.zone", "w") as zone:
+        zone.write("$ORIGIN lan.\n$TTL 60\n@ SOA ns admin 1 2 3 4 5\n@ NS ns\nns A 10.0.0.1\n")
+        for name, count in [("pool", 80), ("big", 4062)]:
+            zone.writelines(f"{name} A 10.1.{i // 256}.{i % 256}\n" for i in range(count))
+        zone.writelines(f"c{i} CNAME c{i + 1}\n" for i in range(6000))
+
+
+def command(port):
+    return [os.environ["PROGRAM"], "--listen", f"127.0.0.1:{port}", "--zone", "tcp.zone"]
+
+
+@contextmanager
+def running(port=0):
+    """Gives a server and its address. Afterward, SIGTERM has to stop it within three seconds."""
+    server = subprocess.Popen(command(port), stdout=subprocess.PIPE, text=True)
+    try:
+        line = server.stdout.readline()
+        assert line.startswith("listening on 127.0.0.1:"), line
+        yield server, ("127.0.0.1", int(line.split(":")[1]))
+        server.terminate()
+        assert server.wait(3) == 0
+        assert server.stdout.read() == ""
+    finally:
+        server.kill()
+
+
+def query(name, type_code=A, id=7, questions=1):
+    labels = b"".join(bytes([len(label)]) + label.encode() for label in name.split("."))
+    question = labels + struct.pack(">BHH", 0, type_code, 1)
+    return struct.pack(">6H", id, 0, questions, 0, 0, 0) + question * questions
+
+
+def padded_query(size, id):
+    start = query("ns.lan", id=id)
+    padding = size - len(start) - 15
+    opt = struct.pack(">BHHIHHH", 0, 41, 512, 0, padding + 4, 12, padding) + bytes(padding)
+    return start[:11] + b"\1" + start[12:] + opt
+
+
+def framed(message):
+    return struct.pack(">H", len(message)) + message
+
+
+def connect(address):
+    caller = socket.create_connection(address, timeout=20)
+    caller.setsockopt(socket.IPPROTO_TCP, socket.TCP_NODELAY, 1)
+    return caller
+
+
+def replies(caller):
+    """Yields each reply, until the server closes the connection."""
+    with caller.makefile("rb") as stream:
+        while length := stream.read(2):
+            yield stream.read(int.from_bytes(length, "big"))
+
+
+def ask_tcp(address, message):
+    with connect(address) as caller:
+        caller.sendall(framed(message))
+        return next(replies(caller))
+
+
+def ask_udp(address, message):
+    with socket.socket(socket.AF_INET, socket.SOCK_DGRAM) as caller:
+        caller.settimeout(20)
+        caller.sendto(message, address)
+        return caller.recv(65536)
+
+
+def summary(reply):
+    """Returns the reply's id, its code, whether it's truncated, and its number of answers."""
+    id, flags, _, answers = struct.unpack(">4H", reply[:8])
+    return id, flags & 15, bool(flags & 0x200), answers
+
+
+def is_open(caller):
+    """Whether the server has yet to close the connection. This reads none of its replies."""
+    return caller.getsockopt(socket.IPPROTO_TCP, socket.TCP_INFO, 1)[0] == ESTABLISHED
+
+
+def megabytes_used(server):
+    with open(f"/proc/{server.pid}/statm") as sizes:
+        return int(sizes.read().split()[1]) * os.sysconf("SC_PAGE_SIZE") >> 20
+
+
+def check_prompt(ask, address):
+    start = time.monotonic()
+    assert ask(address, query("ns.lan"))[-4:] == bytes([10, 0, 0, 1])
+    assert time.monotonic() - start < 1
+
+
+def check_sizes(address):
+    assert len(ask_udp(address, query("pool.lan"))) == 26
+    assert len(ask_tcp(address, query("pool.lan"))) == 1306
+    big = ask_tcp(address, query("big.lan"))
+    assert (len(big), summary(big)) == (65_017, (7, NOERROR, False, 4062))
+    assert summary(ask_tcp(address, query("c0.lan")))[1:3] == (NOERROR, True)
+
+    # After the largest query, these begin with the bytes of an HTTP request and a TLS handshake.
+    for size, id in [(65_535, 7), (0x4745, 0x5420), (0x1603, 0x0100)]:
+        assert summary(ask_tcp(address, padded_query(size, id))) == (id, NOERROR, False, 1)
+    long_name = query("a." * 32_758 + "b")
+    assert (len(long_name), summary(ask_tcp(address, long_name))[1]) == (65_535, FORMERR)
+
+
+def check_half_close(address):
+    messages = [
+        query("ns.lan", id=1),
+        b"",
+        query("ns.lan", id=2, questions=2),
+        query("lan", AXFR, id=3),
+        query("nope.lan", id=4),
+    ]
+    stream = b"".join(map(framed, messages)) + framed(query("ns.lan"))[:13]
+    for piece_size in [len(stream), 1]:
+        with connect(address) as caller:
+            for at in range(0, len(stream), piece_size):
+                caller.sendall(stream[at : at + piece_size])
+                time.sleep(0.002 if piece_size == 1 else 0)
+            caller.shutdown(socket.SHUT_WR)
+            received = list(replies(caller))
+        codes = [summary(reply)[:2] for reply in received]
+        assert codes == [(1, NOERROR), (2, FORMERR), (3, NOTIMP), (4, NXDOMAIN)]
+        assert received[0][-4:] == bytes([10, 0, 0, 1])
+
+    # These replies are still waiting to be read when the server comes to the end of its input.
+    for count in [10, 200]:
+        with connect(address) as caller:
+            caller.sendall(b"".join(framed(query("big.lan", id=i)) for i in range(count)) + b"\xff\xffa")
+            caller.shutdown(socket.SHUT_WR)
+            time.sleep(1)
+            assert [(summary(r)[0], len(r)) for r in replies(caller)] == [(i, 65_017) for i in range(count)]
+
+
+def check_many_at_once(address):
+    with ExitStack() as stack:
+        callers = [stack.enter_context(connect(address)) for _ in range(256)]
+        for _ in range(2):
+            for i, caller in enumerate(callers):
+                caller.sendall(framed(query("ns.lan", id=i)))
+            for i, caller in enumerate(callers):
+                assert summary(next(replies(caller))) == (i, NOERROR, False, 1)
+
+
+def open_slow_callers(stack, address):
+    silent, trickling, greedy = (
+        [stack.enter_context(connect(address)) for _ in range(count)] for count in [200, 20, 20]
+    )
+    for caller in greedy:
+        caller.sendall(framed(query("big.lan")) * 1000)
+    return silent, trickling, greedy
+
+
+def check_slow_callers(server, address):
+    with ExitStack() as stack:
+        start, megabytes = time.monotonic(), megabytes_used(server)
+        silent, trickling, greedy = open_slow_callers(stack, address)
+        for second in range(8):
+            time.sleep(max(start + second - time.monotonic(), 0))
+            if second == 4:
+                assert all(map(is_open, silent + trickling + greedy))
+            if second == 7:
+                assert not any(map(is_open, silent + trickling))
+            for caller in trickling:
+                with suppress(ConnectionError):
+                    caller.send(framed(query("ns.lan"))[second : second + 1])
+            check_prompt(ask_udp, address)
+            check_prompt(ask_tcp, address)
+            assert megabytes_used(server) < megabytes + 100  # The unread replies come to 1,300.
+
+        # Their five seconds began when the system's buffers had filled.
+        time.sleep(max(start + 10 - time.monotonic(), 0))
+        assert not any(map(is_open, greedy))
+
+
+def check_flood(address, message):
+    """More callers than the server takes send this message over and over, and read all they get."""
+    with ExitStack() as stack:
+        callers = [stack.enter_context(connect(address)) for _ in range(600)]
+        batch = framed(message) * (65_537 // len(framed(message)))
+        unsent = {caller.fileno(): batch for caller in callers}
+        poll = select.poll()
+        for caller in callers:
+            caller.setblocking(False)
+            poll.register(caller)
+        end = time.monotonic() + 2
+        while time.monotonic() < end:
+            for fd, _ in poll.poll(100):
+                with suppress(BlockingIOError, ConnectionError):
+                    unsent[fd] = unsent[fd][os.write(fd, unsent[fd]) :] or batch
+                with suppress(BlockingIOError, ConnectionError):
+                    os.read(fd, 1 << 20)
+            check_prompt(ask_udp, address)
+
+
+def check_restart():
+    with ExitStack() as stack:
+        with running(int(os.environ["PORT"])) as (_, address):
+            _, trickling, _ = open_slow_callers(stack, address)
+            for caller in trickling:
+                caller.send(b"\0")
+            time.sleep(1)
+        with running(address[1]):
+            check_prompt(ask_tcp, address)
+
+
+def check_port_taken():
+    with socket.create_server(("127.0.0.1", 0)) as other:
+        outcome = subprocess.run(command(other.getsockname()[1]), capture_output=True, timeout=60)
+    assert (outcome.returncode, outcome.stdout) == (1, b"")
+
+
+write_zone()
+with running() as (server, address):
+    check_sizes(address)
+    check_half_close(address)
+    check_many_at_once(address)
+    check_slow_callers(server, address)
+for message in [b"", query("ns.lan"), query("c0.lan"), query("a." * 32_758 + "b")]:
+    with running() as (_, address):
+        check_flood(address, message)
+check_restart()
+check_port_taken()
