@@ -1,6 +1,7 @@
 // Answers queries over TCP, where each message follows its length (RFC 1035, section 4.2.2).
 import cores
 import net
+import sockets { Sockets }
 import server/listener { Connection }
 import ./catalog { Catalog }
 import ./responder
@@ -20,6 +21,12 @@ const options: listener.Options = listener.Options {
 
 // Returns once the socket has closed, or the server has been told to stop.
 pub fn serve(socket: net.Conn, catalog: Catalog) {
+  // The listener can't see a reply that waits in the system's buffer, so the system times that, on
+  // each connection. It drops one without telling the caller, so the listener gets to act first.
+  if Sockets.set_option(socket, :user_timeout, :time(patience + 1s)) is :failed(reason) {
+    Log.line("a caller that doesn't read is only timed once its buffer is full: {reason}")
+  }
+
   listener.serve_on(
     socket,
     options,

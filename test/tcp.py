@@ -167,26 +167,40 @@ def open_slow_callers(stack, address):
     return silent, trickling, greedy
 
 
+def open_stalled_caller(stack, address):
+    """Its one reply is too large for its own buffer, but fits in the server's."""
+    caller = stack.enter_context(socket.socket())
+    caller.setsockopt(socket.SOL_SOCKET, socket.SO_RCVBUF, 4096)
+    caller.connect(address)
+    caller.sendall(framed(query("big.lan")))
+    return caller
+
+
 def check_slow_callers(server, address):
     with ExitStack() as stack:
         start, megabytes = time.monotonic(), megabytes_used(server)
         silent, trickling, greedy = open_slow_callers(stack, address)
-        for second in range(8):
+        deaf, slow_reader = (open_stalled_caller(stack, address) for _ in range(2))
+        for second in range(10):
             time.sleep(max(start + second - time.monotonic(), 0))
             if second == 4:
-                assert all(map(is_open, silent + trickling + greedy))
+                assert all(map(is_open, silent + trickling + greedy + [deaf]))
             if second == 7:
                 assert not any(map(is_open, silent + trickling))
             for caller in trickling:
                 with suppress(ConnectionError):
                     caller.send(framed(query("ns.lan"))[second : second + 1])
+            for caller in [deaf, slow_reader]:
+                with suppress(ConnectionError):
+                    caller.send(framed(query("ns.lan")))
+            assert slow_reader.recv(4096)
             check_prompt(ask_udp, address)
             check_prompt(ask_tcp, address)
             assert megabytes_used(server) < megabytes + 100  # The unread replies come to 1,300.
 
         # Their five seconds began when the system's buffers had filled.
         time.sleep(max(start + 10 - time.monotonic(), 0))
-        assert not any(map(is_open, greedy))
+        assert not any(map(is_open, greedy + [deaf])) and is_open(slow_reader)
 
 
 def check_flood(address, message):
