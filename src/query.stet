@@ -101,6 +101,9 @@ fn read_question(edit input: Cursor) -> Question {
     size = input.u8()
     if size == 0 { break }
     name.push(Label.of(input.bytes(size).lower_ascii()) else fail Malformed {})
+
+    // Over TCP, a name could otherwise go on for 32,000 labels.
+    if start.size - input.remaining() > max_name_size { fail Malformed {} }
   }
 
   type_code = input.be16()
