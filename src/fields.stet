@@ -37,6 +37,8 @@ pub fn Fields.finish(self) {
 }
 
 pub fn Fields.name(edit self) -> Name {
+  claim if succeeds { wire_size(result) <= max_name_size }
+
   text = @word("a name")
   if text == "." { return [] }
 
@@ -113,6 +115,7 @@ fn Fields.strings(edit self) -> Strings {
 
 pub fn Fields.value(edit self, kind: Kind) -> Value {
   claim if fails mistake { mistake.line == @line }
+  claim if succeeds and result is :soa(soa) { soa.has_valid_names() }
 
   match kind {
     :a => {

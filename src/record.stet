@@ -1,5 +1,5 @@
 // The records that a zone can hold.
-import ./name { Label, Name, wire_size }
+import ./name { Label, Name, max_name_size, wire_size }
 import ./wire { counted_size }
 
 pub const internet_class: u16 = 1  // the class of every record
@@ -29,6 +29,10 @@ pub data Soa {
   retry: Seconds,
   expire: Seconds,
   negative_ttl: Seconds,  // how long a caller may remember that something is missing
+}
+
+pub spec fn Soa.has_valid_names(self) -> Bool {
+  wire_size(@primary) <= max_name_size and wire_size(@mailbox) <= max_name_size
 }
 
 pub type Value =

@@ -1,5 +1,5 @@
 // The records for one domain, and the search for a name among them.
-import ./name { Label, Name, is_within, max_name_size, wire_size }
+import ./name { Label, Name, is_within }
 import ./record { Record, RecordSet, Seconds, Soa, Value, max_set_size }
 import ./wire { counted_size }
 
@@ -116,7 +116,7 @@ spec fn Zone.wildcard_sets(self, name: [Label]) -> [RecordSet]? {
 }
 
 pub fn Zone.new(apex: Name, ttl: Seconds, soa: Soa) -> Zone {
-  proved require wire_size(soa.primary) <= max_name_size and wire_size(soa.mailbox) <= max_name_size
+  proved require soa.has_valid_names()
   claim result.apex == apex
   claim every name: Name { result.has(name) == is_within(apex, name) }
   claim result.own_sets(apex) is [set]

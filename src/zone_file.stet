@@ -44,6 +44,7 @@ fn missing_soa(line: Int) -> Mistake {
 // Returns none for a directive.
 fn Context.read_entry(edit self, entry: Entry) -> Record? {
   claim if fails mistake { mistake.line == entry.line }
+  claim if succeeds and result?.value is some(:soa(soa)) { soa.has_valid_names() }
 
   var input = fields.new(entry, @origin), record: Record? = none
   if input.peek() is some(text) and text.starts_with("$") {
@@ -70,6 +71,7 @@ fn Context.read_directive(edit self, edit input: Fields) {
 fn Context.read_record(edit self, edit input: Fields) -> Record {
   claim input.line == old input.line
   claim if fails mistake { mistake.line == input.line }
+  claim if succeeds and result.value is :soa(soa) { soa.has_valid_names() }
 
   owner = @last_owner else fail input.mistake("the first record needs a name, and no indent")
   var stated_ttl = read_ttl(edit input), word = input.word("a record type")
