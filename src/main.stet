@@ -64,6 +64,7 @@ claim before Udp.reply(_, _, sent) inside answer {
 }
 
 claim never uses Udp except [Udp.listen, Udp.receive, Udp.reply]
+claim never uses Net.write except [listener.serve_on, tcp.answer_next]
 
 fn next_datagram(socket: net.Socket) -> tasks.Next<Datagram> {
   var bytes = List<u8>()

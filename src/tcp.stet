@@ -43,7 +43,29 @@ fn converse(edit connection: Connection, catalog: Catalog) {
   }
 }
 
+spec fn framed(message: [u8]) -> [u8] { big_endian_bytes(message.size, 2) + message }
+
 fn answer_next(edit connection: Connection, catalog: Catalog) {
+  // It takes exactly one message from the stream, and sends that message's reply once.
+  claim before responder.respond(zones, _, transport) {
+    identical(zones, catalog) and transport == :tcp
+  }
+
+  claim if succeeds {
+    any responder.respond(_, asked, _) returned _ {
+      connection.consumed == old connection.consumed + framed(asked)
+    }
+  }
+
+  claim before Connection.send(_, sent) {
+    any responder.respond returned outcome { outcome is some(bytes) and sent == framed(bytes) }
+  }
+
+  claim responder.respond.calls.size <= 1
+  claim if succeeds {
+    Connection.send.calls.size == if responder.respond returned some(_) { 1 } else { 0 }
+  }
+
   size = connection.read_exact(2).be16(0) else panic("two bytes were read")
   message = connection.read_exact(size)
 
