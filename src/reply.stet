@@ -131,6 +131,15 @@ pub spec fn conveys(bytes: [u8], query: Query, reply: Reply) -> Bool {
     and (says_truncated(bytes) or is_complete(bytes, query, reply))
 }
 
+// Whether all that the reply requires is one set, under the name that was asked for.
+pub spec fn is_one_set(query: Query, reply: Reply) -> Bool {
+  reply.answers is [named]
+    and query.question is some(question)
+    and named.owner == question.name
+    and reply.authority.is_empty()
+    and reply.glue.is_empty()
+}
+
 pub fn encode(query: Query, reply: Reply, transport: Transport) -> List<u8> {
   claim is_acceptable(result.size, query, transport)
 
@@ -138,6 +147,7 @@ pub fn encode(query: Query, reply: Reply, transport: Transport) -> List<u8> {
   claim is_whole_sets(answers_in(result), reply.answers)
   claim is_whole_sets(authority_in(result), reply.authority)
   claim conveys(result, query, reply)
+  claim if transport == :tcp and is_one_set(query, reply) { not says_truncated(result) }
 
   // This is why a search can stop at a certain number of records.
   claim 12 + (answers_in(result) + authority_in(result)) * min_record_size
@@ -200,6 +210,7 @@ fn write_body(query: Query, reply: Reply, limit: Limit) -> Body {
   claim is_whole_sets(result.answer_count, reply.answers)
     and is_whole_sets(result.authority_count, reply.authority)
   claim result.answer_count <= record_count(reply.answers)
+  claim if limit >= 65_535 - opt_size and is_one_set(query, reply) { not result.is_truncated }
   claim result.has_all_answers == (result.answer_count == record_count(reply.answers))
   claim result.is_truncated
     or (result.has_all_answers

@@ -4,10 +4,10 @@ import ./lookup
 import ./query { Query, Question }
 import ./record { NamedSet, internet_class, record_count }
 import ./reply {
-  Reply, Status, Transport, answers_in, authority_in, code_in, conveys, is_acceptable,
+  Reply, Status, Transport, answers_in, authority_in, code_in, conveys, is_acceptable, is_one_set,
   says_authoritative, says_no_such_name, says_truncated,
 }
-import ./rules { gives_own, is_right, is_too_long, must_refer }
+import ./rules { gives_own, is_right, is_too_long, must_refer, published_set }
 import ./wire { set_end }
 import ./zone { Zone }
 
@@ -40,11 +40,17 @@ pub fn respond(catalog: Catalog, message: [u8], transport: Transport) -> List<u8
     }
   }
 
+  // Over TCP, a query for any set that we answer with gets all of it, and is never truncated.
+  claim if transport == :tcp and result is some(bytes) and query.parse(message) is some(asked) {
+    fetches_whole(bytes, catalog, asked)
+  }
+
   request = try query.parse(message)
   chosen = reply_to(catalog, request, transport)
   encoded = reply.encode(request, chosen, transport)
   proof rules.too_long_has_many_records(chosen, transport)
   proof keeps_rules(encoded, catalog, request, transport, chosen)
+  proof if transport == :tcp { set_is_fetched(encoded, catalog, request, chosen) }
   encoded
 }
 
@@ -113,6 +119,28 @@ spec fn shows_own(bytes: [u8], zone: Zone, question: Question) -> Bool {
   question.type_code == 255
     or sets.any(set => set.kind == :cname)
     or (answers_in(bytes) == 0 and code_in(bytes) == 0)
+}
+
+spec fn fetches_whole(bytes: [u8], catalog: Catalog, asked: Query) -> Bool {
+  opaque
+
+  question = ordinary_question(asked) else return true
+  set = published_set(catalog, question.name, question.type_code) else return true
+  not says_truncated(bytes)
+    and code_in(bytes) == 0
+    and answers_in(bytes) == set.values.size
+    and set_end(bytes, 12 + question.bytes.size, NamedSet { owner: question.name, set }) is not none
+}
+
+proof fn set_is_fetched(bytes: [u8], catalog: Catalog, asked: Query, given: Reply) {
+  require identical(given, reply_to(catalog, asked, :tcp)), conveys(bytes, asked, given)
+  require not (is_one_set(asked, given) and says_truncated(bytes))
+  claim fetches_whole(bytes, catalog, asked)
+
+  question = ordinary_question(asked) else return
+  set = published_set(catalog, question.name, question.type_code) else return
+  lookup.answer_is_right(catalog, question.name, question.type_code, :tcp, given)
+  rules.published_set_stands_alone(catalog, question.name, question.type_code, :tcp, given, set)
 }
 
 proof fn own_set_is_shown(bytes: [u8], zone: Zone, asked: Query, question: Question, given: Reply) {

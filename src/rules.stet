@@ -88,6 +88,13 @@ pub spec fn gives_own(zone: Zone, name: [Label], type_code: u16, reply: Reply) -
     or (reply.answers.is_empty() and reply.status == :no_error)
 }
 
+// The set that we answer with for this name and type, which is the name's own or a wildcard's.
+pub spec fn published_set(catalog: Catalog, name: [Label], type_code: u16) -> RecordSet? {
+  zone = try catalog.zone_for(name)
+  if zone.delegates(name) { return none }
+  try (try zone.sets_for(name)).first_where(set => set.kind.code == type_code)
+}
+
 // Whether `end` is the target of the last of these aliases, or `name` itself if there are none.
 pub spec fn leads_to(name: [Label], aliases: [NamedSet], end: [Label]) -> Bool {
   last = aliases.last() else return end == name
@@ -298,6 +305,32 @@ pub proof fn no_wildcard_overrides(
   if reply.answers.first() is some(first) {
     prove first.owner == name and sets.has(first.set)
     if reply.answers.size > 1 and is_wanted(first.set, type_code) {
+      second = reply.answers[1]
+      prove second.owner == name and sets.has(second.set) and second.set.kind != first.set.kind
+    }
+  }
+}
+
+pub proof fn published_set_stands_alone(
+  catalog: Catalog,
+  name: [Label],
+  type_code: u16,
+  transport: Transport,
+  reply: Reply,
+  set: RecordSet,
+) {
+  require is_right(catalog, name, type_code, transport, reply)
+  require published_set(catalog, name, type_code) == set
+  claim reply.answers is [named] and named.owner == name and named.set == set
+  claim is_bare(reply, :no_error) and reply.glue.is_empty()
+
+  zone = catalog.zone_for(name) else return
+  sets = zone.sets_for(name) else return
+  prove is_well_grouped(sets)
+  if reply.answers.first() is some(first) {
+    prove first.owner == name and sets.has(first.set)
+    prove first.set == set
+    if reply.answers.size > 1 {
       second = reply.answers[1]
       prove second.owner == name and sets.has(second.set) and second.set.kind != first.set.kind
     }

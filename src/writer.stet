@@ -3,8 +3,8 @@ import ./name { Label, Name }
 import ./query { Question, header_size }
 import ./record { NamedSet, RecordSet, Strings, Value, internet_class, record_count }
 import ./wire {
-  first_sets_end, full_name_end, full_name_has_endings, has_labels, has_some_sets, labels_size,
-  name_end, record_end, records_end, set_end, strings_bytes, value_end,
+  counted_size, first_sets_end, full_name_end, full_size, full_name_has_endings, has_labels,
+  has_some_sets, labels_size, name_end, record_end, records_end, set_end, strings_bytes, value_end,
 }
 
 // There's room for a header and the longest question.
@@ -55,6 +55,18 @@ spec fn Writer.extends(self, before: Writer) -> Bool {
 
 pub spec fn Writer.fits(self) -> Bool { header_size + @body.size <= @limit }
 
+// Whether the name would take two bytes at most.
+pub spec fn Writer.knows(self, name: [Label]) -> Bool { name.is_empty() or @offsets.has(name) }
+
+spec fn Writer.knows_all_of(self, before: Writer) -> Bool {
+  every name, _ in before.offsets { @offsets.has(name) }
+}
+
+// Whether the set is sure to fit, going by the size that it's counted as.
+pub spec fn Writer.has_room_for(self, named: NamedSet) -> Bool {
+  @knows(named.owner) and @end() + named.set.size <= @limit
+}
+
 // Whether `count` records are exactly the first few sets, with no part of the next.
 pub spec fn is_whole_sets(count: Int, sets: [NamedSet]) -> Bool {
   any kept in 0..=sets.size { count == record_count(sets[..kept]) }
@@ -63,6 +75,7 @@ pub spec fn is_whole_sets(count: Int, sets: [NamedSet]) -> Bool {
 pub fn Writer.new(limit: Limit, question: Question?) -> Writer {
   claim result.fits() and result.limit == limit and not result.is_truncated
   claim result.body == (question?.bytes else [])
+  claim if question is some(asked) { result.knows(asked.name) }
   claim every message: List<u8> { not result.is_in(message, 0) or result.points_right(message) }
 
   asked = question else return Writer { limit }
@@ -81,6 +94,7 @@ pub fn Writer.add_required(edit self, sets: [NamedSet]) -> Int {
   claim @is_truncated or (result == record_count(sets) and not old @is_truncated)
   claim if old @is_truncated { result == 0 } else { @is_truncated == (result < record_count(sets)) }
   claim result <= record_count(sets)
+  claim if sets is [only] and (old self).has_room_for(only) { @is_truncated == old @is_truncated }
   claim every message: List<u8> {
     if @continues(old self, message) {
       @points_right(message) and first_sets_end(message, (old self).end(), result, sets) == @end()
@@ -91,6 +105,7 @@ pub fn Writer.add_required(edit self, sets: [NamedSet]) -> Int {
   for at, named in sets {
     invariant @body.starts_with(old @body)
       and 0 <= count * min_record_size <= @body.size - old @body.size
+    invariant at > 0 or identical(self, old self)
     invariant every message: List<u8> {
       if @continues(old self, message) {
         @points_right(message) and every total: Int {
@@ -148,7 +163,7 @@ fn Writer.try_set(edit self, named: NamedSet) -> Bool {
   claim if result {
     @body.size >= old @body.size + named.set.values.size * min_record_size
   } else {
-    @body == old @body
+    @body == old @body and not (old self).has_room_for(named)
   }
 
   claim every message: List<u8> {
@@ -160,6 +175,10 @@ fn Writer.try_set(edit self, named: NamedSet) -> Bool {
   start = @body.size
   for at, value in named.set.values {
     invariant @extends(old self) and @body.size >= start + at * min_record_size
+    invariant if (old self).knows(named.owner) {
+      @knows(named.owner)
+        and @body.size <= start + named.set.values[..at].sum(done => counted_size(done))
+    }
 
     // The set's records so far read back, one after another.
     invariant every message: List<u8> {
@@ -181,7 +200,8 @@ fn Writer.try_set(edit self, named: NamedSet) -> Bool {
 // Returns false if the record goes past the limit, and leaves it to the caller to remove it.
 fn Writer.try_record(edit self, named: NamedSet, value: Value) -> Bool {
   proved require value.kind() == named.set.kind
-  claim result == @fits()
+  claim result == @fits() and @knows_all_of(old self)
+  claim if (old self).knows(named.owner) { @body.size <= old @body.size + counted_size(value) }
   claim @extends(old self) and @body.size >= old @body.size + min_record_size
   claim every message: List<u8> {
     if result and @continues(old self, message) {
@@ -206,6 +226,7 @@ fn Writer.try_record(edit self, named: NamedSet, value: Value) -> Bool {
 
 fn Writer.put_value(edit self, value: Value) {
   claim @extends(old self) and @body.size > old @body.size
+  claim @knows_all_of(old self) and @body.size <= old @body.size + full_size(value)
   claim every message: List<u8> {
     if @continues(old self, message) {
       @points_right(message) and value_end(message, (old self).end(), value) == @end()
@@ -267,6 +288,7 @@ fn Writer.put_full_name(edit self, name: [Label]) {
 
 fn Writer.put_strings(edit self, strings: Strings) {
   claim @body == old @body + strings_bytes(strings) and @body.size > old @body.size
+  claim @body.size == old @body.size + strings.sum(string => 1 + string.size)
 
   for string in strings { @put_string(string) }
 }
@@ -274,6 +296,8 @@ fn Writer.put_strings(edit self, strings: Strings) {
 // Writes labels until the rest of the name is already in the reply, and then points to that.
 fn Writer.put_name(edit self, name: [Label]) {
   claim @extends(old self) and @body.size > old @body.size
+  claim @knows_all_of(old self) and @body.size <= old @body.size + labels_size(name) + 1
+  claim if (old self).knows(name) { @body.size <= old @body.size + 2 }
   claim every message: List<u8> {
     if @continues(old self, message) {
       @points_right(message) and name_end(message, (old self).end(), name) == @end()
@@ -281,6 +305,8 @@ fn Writer.put_name(edit self, name: [Label]) {
   }
 
   for start, label in name {
+    invariant @knows_all_of(old self) and @body.size == old @body.size + labels_size(name[..start])
+    invariant start == 0 or not (old self).knows(name)
     invariant every ending, offset in @offsets {
       ending.size > name.size - start or (old @offsets).get(ending) == offset
     }
@@ -304,6 +330,7 @@ fn Writer.put_name(edit self, name: [Label]) {
 // Lets later names point into one that's written in full at `at`.
 fn Writer.remember_endings(edit self, name: [Label], at: Size) {
   proved require header_size <= at and at + labels_size(name) < @end()
+  claim @knows_all_of(old self) and (at >= pointer_reach or @knows(name))
   claim every ending, offset in @offsets { offset >= at or (old @offsets).get(ending) == offset }
   claim every message: List<u8> {
     if (old self).points_right(message) and full_name_end(message, at, name) is not none {
@@ -314,6 +341,7 @@ fn Writer.remember_endings(edit self, name: [Label], at: Size) {
   var offset = at
   for start, label in name {
     invariant offset == at + labels_size(name[..start])
+    invariant start == 0 or at >= pointer_reach or @knows(name)
 
     prove every message: List<u8> {
       if full_name_end(message, at, name) is not none {
