@@ -57,6 +57,7 @@ pub fn answer(catalog: Catalog, name: [Label], type_code: u16, transport: Transp
       named.owner != current and not is_wanted(named.set, type_code)
     }
 
+    // Except at a zone's top, a name and its parent are in one zone, so both see one delegation.
     proof catalog.same_zone_as_parent(current)
 
     // A validating resolver asks for a subdomain's DS records to learn whether it's signed. Our
