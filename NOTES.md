@@ -1,7 +1,7 @@
 # Notes
 
 ## Open questions
-- **Does a referral count as a set that the server "answers with" (rule 8)?** It's taken not to. Over TCP, a query for a delegated name always has room for its NS set, but the addresses that the referral needs can take it past 65,535 bytes, and then rule 4 has it marked truncated. The alternative is to call such a delegation a mistake in the zone file.
+- **What if the server's ID doesn't fit in the reply?** Then it's left out, and the reply is just what the query gets without asking. Sending it anyway would break rule 3, and making room or marking the reply truncated would break rule 12. So a reply that's within 4 bytes and the ID's length of its limit has no ID, even over TCP. To get one, give a larger size or ask something shorter.
 
 ## Rules that must always hold
 1. A name that exists is never reported as nonexistent, whatever type I ask for. It exists if it has records, or if a name below it does.
@@ -11,19 +11,24 @@
 5. For a subdomain that I've delegated, the server refers callers onward, and never answers in its place.
 6. No message, and no loop of aliases, can crash or hang the server.
 7. A mistake in a zone file stops the server from starting, and I'm told where it is.
-8. If the server starts, I can fetch any set that it answers with, whole and never truncated, by asking over TCP for that name and type.
+8. If the server starts, I can fetch any set that it answers with, whole and never truncated, by asking over TCP for that name and type. A referral isn't such a set.
 9. TCP and UDP never disagree. The TCP reply has every required set that the UDP reply has, and if that one wasn't truncated, the same code, flags, answers and authority.
 10. No TCP caller, however slow or hostile, can crash the server, or stop it from answering over UDP.
+11. A caller that doesn't ask for the server's ID is never told it, and gets the same bytes as from a server that has none, as fast.
+12. Asking for the ID never changes the answer. I get the same code, flags and records as the same query gets without that option.
 
 ## Other rules
 - A name outside every zone, or a class other than IN or ANY, is REFUSED.
 - A zone transfer, a query for MAILA or MAILB, or any operation but a query, gets NOTIMP. A malformed query gets FORMERR, and a version of EDNS above 0 gets BADVERS.
-- EDNS options are ignored, but one that's cut short makes the query malformed. Even an error has an OPT record, if one could be found in the query.
+- EDNS options other than 3 are ignored, but any that's cut short makes the query malformed. Even an error has an OPT record, if one could be found in the query.
+- A query asks for the ID by having option 3 anywhere among its options, with any data and any number of times. An OPT record that's misplaced, repeated or cut short asks for nothing.
+- The ID comes as the reply's one option, with code 3, in any reply but FORMERR and BADVERS that has room for it.
 - A datagram over 4096 bytes gets no reply. Nor does a response, or a message that's shorter than a header.
 - Over TCP, a query's EDNS size doesn't limit its reply, though it still gets an OPT record, which gives our UDP size.
 - A connection's replies come in the order of its queries. An error, or a message that gets no reply, leaves it open. A caller that closes its sending side still gets replies to all its whole queries.
 - Names are compressed as far as pointers reach, which is a reply's first 16,384 bytes.
 - The required sets are the answers, a negative answer's SOA, a referral's NS records, and the addresses of those servers that are inside the subdomain. Nothing is sent after the first that doesn't fit.
+- A delegation whose servers' addresses won't fit even over TCP still loads, and its referral is marked truncated.
 - The addresses of other NS, MX and SRV hosts are added if they fit, and leaving them out doesn't mark the reply truncated.
 - ANY gets all of a name's sets. A query for ANY or CNAME gets an alias without following it.
 - An alias to a missing name gets NXDOMAIN, which is about its target (RFC 6604). If the alias doesn't fit in the reply, the code is NOERROR.
