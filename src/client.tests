@@ -48,8 +48,16 @@ pub fn opt(size: u16, version: u8 = 0, flags: u8 = 0) -> List<u8> {
   concat([[0, 0, 41], size.be_bytes(), [0, version, flags, 0, 0, 0]])
 }
 
-pub fn edns_query(name: Str, type_name: Str, size: u16) -> List<u8> {
-  message(0, [1, 0, 0, 1], question(name, type_name) + opt(size))
+pub fn option(code: u16, content: [u8] = []) -> List<u8> {
+  concat([code.be_bytes(), u16(content.size).be_bytes(), content])
+}
+
+pub fn opt_holding(options: [u8], size: u16 = 1232, version: u8 = 0) -> List<u8> {
+  concat([opt(size, version)[..9], u16(options.size).be_bytes(), options])
+}
+
+pub fn edns_query(name: Str, type_name: Str, size: u16, options: [u8] = []) -> List<u8> {
+  message(0, [1, 0, 0, 1], question(name, type_name) + opt_holding(options, size))
 }
 
 // Over TCP, each message follows its length.

@@ -5,6 +5,7 @@ import ./wire { full_name_end, has_labels, labels_size }
 
 pub const header_size = 12
 pub const opt_type: u16 = 41
+pub const id_option: u16 = 3  // NSID (RFC 5001)
 
 const response_flag: u16 = 0x8000
 
@@ -26,8 +27,8 @@ pub type Question {
 
 pub type QuestionBytes = List<u8> where it.size <= max_name_size + 4
 
-// What a caller says about itself in an OPT record (RFC 6891). Its options are ignored.
-pub data Edns { max_size: u16, version: u8, flags: u16 }
+// What a caller says about itself in an OPT record (RFC 6891).
+pub data Edns { max_size: u16, version: u8, flags: u16, asks_for_id: Bool = false }
 
 // `question` is none unless the message is well formed and has exactly one.
 pub data Query { header: Header, question: Question? = none, edns: Edns? = none }
@@ -81,7 +82,9 @@ fn read_sections(bytes: [u8], edit edns: Edns?) -> Question {
     }
 
     value = input.bytes(input.be16())
-    if found is some(opt) and opt.version == 0 { skip_options(value) }
+    if found is some(opt) and opt.version == 0 {
+      edns = Edns { ..opt, asks_for_id: has_id_option(value) }
+    }
   }
 
   if question_count != 1 or not input.is_at_end() { fail Malformed {} }
@@ -125,12 +128,14 @@ fn read_record_head(edit input: Cursor) -> Edns? {
 }
 
 // Fails unless the bytes are whole options, whatever those mean.
-fn skip_options(bytes: [u8]) {
-  var input = cursor.new(bytes)
+fn has_id_option(bytes: [u8]) -> Bool {
+  var input = cursor.new(bytes), is_found = false
   while not input.is_at_end() {
-    _code = input.be16()
+    if input.be16() == id_option { is_found = true }
     _value = input.bytes(input.be16())
   }
+
+  is_found
 }
 
 // A compression pointer ends a name, and is never followed.
