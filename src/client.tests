@@ -86,6 +86,7 @@ pub data Response {
   answers: List<Text> = [],
   authority: List<Text> = [],
   additional: List<Text> = [],
+  server_id: Text? = none,
 }
 
 type Labels = List<List<u8>>
@@ -117,7 +118,8 @@ pub fn decode(bytes: [u8]) -> Response {
   for _ in 0..counts[3] {
     if input.rest.starts_with([0, 0, 41]) {
       expect high_code is none
-      high_code = input.bytes(11)[5]
+      high_code = input.bytes(9)[5]
+      response.server_id = read_server_id(input.bytes(input.be16()))
     } else {
       response.additional.push(read_record(bytes, edit input, edit seen))
     }
@@ -130,6 +132,13 @@ pub fn decode(bytes: [u8]) -> Response {
   if flags & 0x200 != 0 { response.status += " tc" }
   if high_code is not none { response.status += " edns" }
   response
+}
+
+// Fails the test if there's any option but one NSID (RFC 5001).
+fn read_server_id(options: [u8]) -> Text? {
+  if options.is_empty() { return none }
+  expect options == option(3, options[4..])
+  options[4..].utf8_lossy()
 }
 
 fn read_record(bytes: [u8], edit input: Cursor, edit seen: Endings) -> Text {

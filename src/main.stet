@@ -80,14 +80,14 @@ fn next_datagram(socket: net.Socket) -> tasks.Next<Datagram> {
 fn answer(socket: net.Socket, catalog: Catalog, datagram: Datagram) {
   // The reply is to this datagram, goes to its sender, and is sent once.
   claim before Udp.reply(_, receiver, _) { receiver == datagram.sender }
-  claim before responder.respond(zones, asked, transport) {
+  claim before responder.respond(zones, asked, transport, _) {
     identical(zones, catalog) and asked == datagram.bytes and transport == :udp
   }
 
   claim responder.respond called
   claim Udp.reply.calls.size == if responder.respond returned some(_) { 1 } else { 0 }
 
-  bytes = responder.respond(catalog, datagram.bytes, :udp) else return
+  bytes = responder.respond(catalog, datagram.bytes, :udp, none) else return
   _ = Udp.reply(socket, datagram.sender, bytes)  // If it's lost, the caller asks again.
 }
 

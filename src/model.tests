@@ -259,7 +259,7 @@ test "a damaged query gets a well-formed reply, or none" (changes: List<(u8, u8)
     datagram[2 + Int(position) % (datagram.size - 2)] = byte
   }
 
-  match responder.respond(lan("* MX 1 mail\n A 10.0.0.1"), datagram, each(:udp, :tcp)) {
+  match responder.respond(lan("* MX 1 mail\n A 10.0.0.1"), datagram, each(:udp, :tcp), none) {
     some(bytes) => _ = client.decode(bytes)
     none => expect datagram[2] >= 0x80
   }

@@ -1,5 +1,5 @@
 // What a reply says, and how it's written as a message.
-import ./query { Edns, Query, opt_type }
+import ./query { Edns, Query, id_option, opt_type }
 import ./record { NamedSet, record_count }
 import ./wire { bytes_end, first_sets_end, has_some_sets }
 import ./writer { Limit, Writer, is_whole_sets, min_record_size }
@@ -29,8 +29,12 @@ pub table Transport | max_size: u16 {
   tcp               | 65_535
 }
 
-const plain_size = 512  // Every caller accepts this much.
-const opt_size = 11
+// What the server calls itself, to a caller who asks (RFC 5001).
+pub type ServerId = List<u8> where 1 <= it.size <= 255 and it.all(byte => byte is ' '..='~')
+
+const plain_size = 512      // Every caller accepts this much.
+const opt_size = 11         // an OPT record with no options
+const option_head_size = 4  // an option's code and length
 
 const response_flag: u16 = 0x8000
 const authoritative_flag: u16 = 0x0400
@@ -140,7 +144,7 @@ pub spec fn is_one_set(query: Query, reply: Reply) -> Bool {
     and reply.glue.is_empty()
 }
 
-pub fn encode(query: Query, reply: Reply, transport: Transport) -> List<u8> {
+pub fn encode(query: Query, reply: Reply, transport: Transport, id: ServerId?) -> List<u8> {
   claim is_acceptable(result.size, query, transport)
 
   // No set is sent in part, and nothing that's required is left out without saying so.
@@ -161,7 +165,8 @@ pub fn encode(query: Query, reply: Reply, transport: Transport) -> List<u8> {
 
   // The OPT record comes last, and even a truncated reply has it.
   opt_count = if query.edns is none { 0 } else { 1 }
-  body = write_body(query, reply, size_limit(query, transport) - opt_count * opt_size)
+  limit = size_limit(query, transport)
+  body = write_body(query, reply, limit - opt_count * opt_size)
 
   // After aliases, "no such name" is about the last one's target. If any were left out, it would
   // seem to be about an alias, which does exist.
@@ -179,7 +184,7 @@ pub fn encode(query: Query, reply: Reply, transport: Transport) -> List<u8> {
   bytes.put_be16(u16(body.authority_count))
   bytes.put_be16(u16(body.additional_count + opt_count))
   bytes.extend(body.bytes)
-  if query.edns is some(edns) { put_opt(edit bytes, edns, status) }
+  if query.edns is some(edns) { put_opt(edit bytes, edns, status, id, limit) }
 
   prove appears_at(bytes, body.bytes, 12)
   prove answers_in(bytes) == body.answer_count
@@ -257,12 +262,22 @@ fn flags_for(query: Query, status: Status, is_authoritative: Bool, is_truncated:
   flags
 }
 
-fn put_opt(edit bytes: List<u8>, edns: Edns, status: Status) {
+fn put_opt(edit bytes: List<u8>, edns: Edns, status: Status, id: ServerId?, limit: Int) {
   bytes.push(0)  // Its name is the root.
   bytes.put_be16(opt_type)
   bytes.put_be16(Transport.udp.max_size)
   bytes.push(u8(status.code >> 4))             // The header only has room for the low four bits.
   bytes.push(0)                                // the version
   bytes.put_be16(edns.flags & dnssec_ok_flag)  // RFC 3225 has this flag repeated.
-  bytes.put_be16(0)                            // There are no options.
+
+  // The ID only gets the room that's left over, so that asking for it can't change the answer.
+  is_wanted = edns.asks_for_id and status is not :format_error | :bad_version
+  if is_wanted and id is some(text) and bytes.size + 2 + option_head_size + text.size <= limit {
+    bytes.put_be16(u16(option_head_size + text.size))
+    bytes.put_be16(id_option)
+    bytes.put_be16(u16(text.size))
+    bytes.extend(text)
+  } else {
+    bytes.put_be16(0)  // There are no options.
+  }
 }

@@ -19,7 +19,7 @@ fn encoded(answers: [RecordSet], authority: [RecordSet] = []) -> List<u8> {
     authority: authority.map(set => NamedSet { owner, set }),
   }
 
-  encode(request, reply, :udp)
+  encode(request, reply, :udp, none)
 }
 
 test "each set goes in its section" {

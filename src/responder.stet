@@ -4,8 +4,8 @@ import ./lookup
 import ./query { Query, Question }
 import ./record { NamedSet, internet_class, record_count }
 import ./reply {
-  Reply, Status, Transport, answers_in, authority_in, code_in, conveys, is_acceptable, is_one_set,
-  says_authoritative, says_no_such_name, says_truncated,
+  Reply, ServerId, Status, Transport, answers_in, authority_in, code_in, conveys, is_acceptable,
+  is_one_set, says_authoritative, says_no_such_name, says_truncated,
 }
 import ./rules { gives_own, is_right, is_too_long, must_refer, published_set }
 import ./wire { set_end }
@@ -14,7 +14,7 @@ import ./zone { Zone }
 const any_class: u16 = 255
 
 // Returns none if the message gets no reply.
-pub fn respond(catalog: Catalog, message: [u8], transport: Transport) -> List<u8>? {
+pub fn respond(catalog: Catalog, message: [u8], transport: Transport, id: ServerId?) -> List<u8>? {
   claim never panics
   claim terminates
   claim (result is none) == (message.size < 12 or message[2] >= 0x80)
@@ -47,7 +47,7 @@ pub fn respond(catalog: Catalog, message: [u8], transport: Transport) -> List<u8
 
   request = try query.parse(message)
   chosen = reply_to(catalog, request, transport)
-  encoded = reply.encode(request, chosen, transport)
+  encoded = reply.encode(request, chosen, transport, id)
   proof rules.too_long_has_many_records(chosen, transport)
   proof keeps_rules(encoded, catalog, request, transport, chosen)
   proof if transport == :tcp { set_is_fetched(encoded, catalog, request, chosen) }

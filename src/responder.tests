@@ -3,8 +3,8 @@ import ./samples { ask, lan, send }
 
 // Fails the test unless both transports give the same reply.
 fn reply_for(datagram: [u8]) -> List<u8>? {
-  bytes = respond(lan(""), datagram, :udp)
-  expect respond(lan(""), datagram, :tcp) == bytes
+  bytes = respond(lan(""), datagram, :udp, none)
+  expect respond(lan(""), datagram, :tcp, none) == bytes
   bytes
 }
 

@@ -1,7 +1,7 @@
 // Builds zones for the tests, and asks about them as a caller would.
 import ./catalog { Catalog }
 import ./client { Response }
-import ./reply { Transport }
+import ./reply { ServerId, Transport }
 import ./responder
 import ./zone_file
 
@@ -29,8 +29,13 @@ pub fn catalog_of(zones: [(Str, Str)]) -> Catalog {
 
 pub fn lan(records: Str) -> Catalog { catalog_of([("lan", records)]) }
 
-pub fn send(catalog: Catalog, message: [u8], transport: Transport = :udp) -> List<u8> {
-  responder.respond(catalog, message, transport) else panic("there was no reply")
+pub fn send(
+  catalog: Catalog,
+  message: [u8],
+  transport: Transport = :udp,
+  id: ServerId? = none,
+) -> List<u8> {
+  responder.respond(catalog, message, transport, id) else panic("there was no reply")
 }
 
 pub fn ask(catalog: Catalog, name: Str, type_name: Str, transport: Transport = :udp) -> Response {

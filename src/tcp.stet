@@ -47,12 +47,12 @@ spec fn framed(message: [u8]) -> [u8] { big_endian_bytes(message.size, 2) + mess
 
 fn answer_next(edit connection: Connection, catalog: Catalog) {
   // It takes exactly one message from the stream, and sends that message's reply once.
-  claim before responder.respond(zones, _, transport) {
+  claim before responder.respond(zones, _, transport, _) {
     identical(zones, catalog) and transport == :tcp
   }
 
   claim if succeeds {
-    any responder.respond(_, asked, _) returned _ {
+    any responder.respond(_, asked, _, _) returned _ {
       connection.consumed == old connection.consumed + framed(asked)
     }
   }
@@ -70,7 +70,7 @@ fn answer_next(edit connection: Connection, catalog: Catalog) {
   message = connection.read_exact(size)
 
   // A large reply takes a while, so another thread works it out while this one answers datagrams.
-  outcome = cores.compute(() => responder.respond(catalog, message, :tcp))
+  outcome = cores.compute(() => responder.respond(catalog, message, :tcp, none))
     else fail listener.EndReason.aborted
   bytes = outcome else return
   connection.send(concat([u16(bytes.size).be_bytes(), bytes]))
