@@ -1,4 +1,4 @@
-// nameserver --listen HOST:PORT --zone FILE [--zone FILE ...]
+// nameserver --listen HOST:PORT --zone FILE [--zone FILE ...] [--id TEXT]
 //
 // An authoritative DNS server over UDP and TCP.
 import cli
@@ -9,7 +9,7 @@ import system
 import tasks
 import server/listener
 import ./catalog { Catalog }
-import ./reply { Transport }
+import ./reply { ServerId, Transport }
 import ./responder
 import ./tcp
 import ./zone_file
@@ -17,9 +17,10 @@ import ./zone_file
 data Options {
   listen: net.Address,   // where queries arrive
   zone: List<cli.File>,  // a zone file to answer from
+  id: cli.AnyText?,      // what to tell a caller who asks which server this is
 }
 
-Options is cli.Cli { zone as "--zone" }
+Options is cli.Cli { zone as "--zone", id as "--id TEXT" }
 
 data BadZone { reason: LogLine }
 
@@ -58,6 +59,12 @@ fn load_zones(files: [cli.File]) -> Catalog fails BadZone {
   catalog
 }
 
+fn read_id(given: cli.AnyText?) -> ServerId? fails cli.Error {
+  text = (try given).text()
+  ServerId.of(text.into_bytes())
+    else fail cli.invalid("nameserver", "--id has to be 1 to 255 printable ASCII characters")
+}
+
 // All that's ever sent is the reply that `respond` has just made, with its claims.
 claim before Udp.reply(_, _, sent) inside answer {
   last responder.respond returned some(bytes) and bytes == sent
@@ -77,26 +84,26 @@ fn next_datagram(socket: net.Socket) -> tasks.Next<Datagram> {
   }
 }
 
-fn answer(socket: net.Socket, catalog: Catalog, datagram: Datagram) {
+fn answer(socket: net.Socket, catalog: Catalog, id: ServerId?, datagram: Datagram) {
   // The reply is to this datagram, goes to its sender, and is sent once.
   claim before Udp.reply(_, receiver, _) { receiver == datagram.sender }
-  claim before responder.respond(zones, asked, transport, _) {
-    identical(zones, catalog) and asked == datagram.bytes and transport == :udp
+  claim before responder.respond(zones, asked, transport, told) {
+    identical(zones, catalog) and asked == datagram.bytes and transport == :udp and told == id
   }
 
   claim responder.respond called
   claim Udp.reply.calls.size == if responder.respond returned some(_) { 1 } else { 0 }
 
-  bytes = responder.respond(catalog, datagram.bytes, :udp, none) else return
+  bytes = responder.respond(catalog, datagram.bytes, :udp, id) else return
   _ = Udp.reply(socket, datagram.sender, bytes)  // If it's lost, the caller asks again.
 }
 
 // Returns once the socket has failed, or the task is canceled.
-fn serve_udp(socket: net.Socket, catalog: Catalog) {
+fn serve_udp(socket: net.Socket, catalog: Catalog, id: ServerId?) {
   tasks.workers<Datagram>(
     limits: tasks.request_limits,
     () => next_datagram(socket),
-    datagram => answer(socket, catalog, datagram),
+    datagram => answer(socket, catalog, id, datagram),
   )
 }
 
@@ -124,12 +131,16 @@ fn local_port(socket: net.Conn) -> Int {
 
 fn main() -> u8 {
   options = cli.read<Options>("nameserver") catch e { return cli.report(e) }
+  id = read_id(options.id) catch e { return cli.report(e) }
   catalog = load_zones(options.zone) catch e { return io.report(2, "nameserver: {e.reason}") }
 
   _serving = serving.begin()
   sockets = open_sockets(options.listen) catch e { return io.report(1, "nameserver: {e}") }
   Console.line("listening on {options.listen.line_with_port(local_port(sockets.tcp))}")
 
-  tasks.cancel_when(() => serve_udp(sockets.udp, catalog), () => tcp.serve(sockets.tcp, catalog))
+  tasks.cancel_when(
+    () => serve_udp(sockets.udp, catalog, id),
+    () => tcp.serve(sockets.tcp, catalog, id),
+  )
   if listener.is_stopping() { 0 } else { io.report(1, "nameserver: a socket failed") }
 }

@@ -177,6 +177,45 @@ test "the server doesn't start unless all its zones are good" {
   )
 }
 
+fn id_query() -> List<u8> { client.edns_query("ns.lan", "A", 1232, client.option(3)) }
+
+test "the server tells a caller who asks exactly the text of --id, over UDP and TCP" {
+  (id, size) = each<(Text, Int)>(
+    ("ns-east", 62),
+    ("Rack 2, East", 67),
+    ("x".repeat(255), 310),
+    (" ", 56),
+    ("--help~", 62),
+  )
+  scenarios.run(
+    main,
+    settings: ["--listen", "127.0.0.1:8090", "--id", id, "--zone", "lan.zone"],
+    files: [("lan.zone", zone_text("lan", "ns A 10.0.0.1"))],
+    () => {
+      bytes = send("ann", id_query())
+      expect bytes.size == size and client.decode(bytes).server_id == id
+      expect send_tcp("bob", framed(id_query())) == [bytes]
+      expect send("ann", client.edns_query("ns.lan", "A", 1232)).size == 51
+    },
+  )
+}
+
+test "a server without --id has no ID" {
+  with_server(() => {
+    expect client.decode(send("ann", id_query())).server_id is none
+    expect client.decode(send_tcp("bob", framed(id_query()))[0]).server_id is none
+  })
+}
+
+test "the server doesn't start with an ID that's empty, too long or not printable ASCII" {
+  id: Text = each("x".repeat(256), "", "a\tb", "café", "\u{1f}", "\u{7f}")
+  scenarios.run(main, autostart: false, files: [("good", zone_text("lan", ""))], () => {
+    outcome = run_command("--listen 127.0.0.1:8090 --zone good --id '{id}'")
+    expect outcome.exit_code == 2 and outcome.stdout == ""
+    expect outcome.stderr.contains("--id has to be 1 to 255 printable ASCII characters")
+  })
+}
+
 const sample_zone: Str = embed "../zones/example.test.zone"
 
 test "the sample zone answers a real resolver's query" {

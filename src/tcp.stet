@@ -4,6 +4,7 @@ import net
 import sockets { Sockets }
 import server/listener { Connection }
 import ./catalog { Catalog }
+import ./reply { ServerId }
 import ./responder
 
 const patience = 5s
@@ -20,7 +21,7 @@ const options: listener.Options = listener.Options {
 }
 
 // Returns once the socket has closed, or the server has been told to stop.
-pub fn serve(socket: net.Conn, catalog: Catalog) {
+pub fn serve(socket: net.Conn, catalog: Catalog, id: ServerId?) {
   // The listener can't see a reply that waits in the system's buffer, so the system times that, on
   // each connection. It drops one without telling the caller, so the listener gets to act first.
   if Sockets.set_option(socket, :user_timeout, :time(patience + 1s)) is :failed(reason) {
@@ -31,24 +32,24 @@ pub fn serve(socket: net.Conn, catalog: Catalog) {
     socket,
     options,
     () => Net.accept(socket),
-    connection => converse(edit connection, catalog),
+    connection => converse(edit connection, catalog, id),
     (_, _) => {},
   )
 }
 
-fn converse(edit connection: Connection, catalog: Catalog) {
+fn converse(edit connection: Connection, catalog: Catalog, id: ServerId?) {
   loop {
     connection.mark_idle()
-    answer_next(edit connection, catalog)
+    answer_next(edit connection, catalog, id)
   }
 }
 
 spec fn framed(message: [u8]) -> [u8] { big_endian_bytes(message.size, 2) + message }
 
-fn answer_next(edit connection: Connection, catalog: Catalog) {
+fn answer_next(edit connection: Connection, catalog: Catalog, id: ServerId?) {
   // It takes exactly one message from the stream, and sends that message's reply once.
-  claim before responder.respond(zones, _, transport, _) {
-    identical(zones, catalog) and transport == :tcp
+  claim before responder.respond(zones, _, transport, told) {
+    identical(zones, catalog) and transport == :tcp and told == id
   }
 
   claim if succeeds {
@@ -70,7 +71,7 @@ fn answer_next(edit connection: Connection, catalog: Catalog) {
   message = connection.read_exact(size)
 
   // A large reply takes a while, so another thread works it out while this one answers datagrams.
-  outcome = cores.compute(() => responder.respond(catalog, message, :tcp, none))
+  outcome = cores.compute(() => responder.respond(catalog, message, :tcp, id))
     else fail listener.EndReason.aborted
   bytes = outcome else return
   connection.send(concat([u16(bytes.size).be_bytes(), bytes]))

@@ -10,6 +10,7 @@ from contextlib import ExitStack, contextmanager, suppress
 
 A, AXFR = 1, 252
 NOERROR, FORMERR, NXDOMAIN, NOTIMP = 0, 1, 3, 4
+NSID, PADDING = 3, 12
 ESTABLISHED = 1
 
 
@@ -26,9 +27,9 @@ def command(port):
 
 
 @contextmanager
-def running(port=0):
+def running(port=0, options=()):
     """Gives a server and its address. Afterward, SIGTERM has to stop it within three seconds."""
-    server = subprocess.Popen(command(port), stdout=subprocess.PIPE, text=True)
+    server = subprocess.Popen([*command(port), *options], stdout=subprocess.PIPE, text=True)
     try:
         line = server.stdout.readline()
         assert line.startswith("listening on 127.0.0.1:"), line
@@ -46,10 +47,10 @@ def query(name, type_code=A, id=7, questions=1):
     return struct.pack(">6H", id, 0, questions, 0, 0, 0) + question * questions
 
 
-def padded_query(size, id):
-    start = query("ns.lan", id=id)
+def padded_query(size, id, name="ns.lan", option=PADDING):
+    start = query(name, id=id)
     padding = size - len(start) - 15
-    opt = struct.pack(">BHHIHHH", 0, 41, 512, 0, padding + 4, 12, padding) + bytes(padding)
+    opt = struct.pack(">BHHIHHH", 0, 41, 512, 0, padding + 4, option, padding) + bytes(padding)
     return start[:11] + b"\1" + start[12:] + opt
 
 
@@ -117,6 +118,23 @@ def check_sizes(address):
         assert summary(ask_tcp(address, padded_query(size, id))) == (id, NOERROR, False, 1)
     long_name = query("a." * 32_758 + "b")
     assert (len(long_name), summary(ask_tcp(address, long_name))[1]) == (65_535, FORMERR)
+
+
+def check_server_id():
+    """The longest ID comes with the largest set, in reply to the largest queries."""
+    text = bytes(32 + i % 95 for i in range(255))
+    options = struct.pack(">3H", 259, NSID, 255) + text
+    with running(options=["--id", text]) as (_, address):
+        for ask, size, name in [(ask_udp, 4096, "ns.lan"), (ask_tcp, 65_535, "big.lan")]:
+            plain = ask(address, padded_query(size, 7, name))
+            assert ask(address, padded_query(size, 7, name, NSID)) == plain[:-2] + options
+
+        # This chain fills the reply, which leaves no room for the ID.
+        plain = ask_tcp(address, padded_query(100, 7, "c0.lan"))
+        assert ask_tcp(address, padded_query(100, 7, "c0.lan", NSID)) == plain
+
+    outcome = subprocess.run(command(0) + ["--id", b"caf\xe9"], capture_output=True, timeout=60)
+    assert (outcome.returncode, outcome.stdout) == (2, b"")
 
 
 def check_half_close(address):
@@ -249,5 +267,6 @@ with running() as (server, address):
 for message in [b"", query("ns.lan"), query("c0.lan"), query("a." * 32_758 + "b")]:
     with running() as (_, address):
         check_flood(address, message)
+check_server_id()
 check_restart()
 check_port_taken()
