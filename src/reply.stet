@@ -106,10 +106,10 @@ spec fn has_sections(
 }
 
 // Whether the header is followed by the records that it counts, and nothing else. If the query had
-// an OPT record, the last of them is one.
-spec fn has_body(bytes: [u8], query: Query, reply: Reply) -> Bool {
+// an OPT record, the last of them is one, and has just these options.
+spec fn has_body(bytes: [u8], query: Query, reply: Reply, options: [u8]) -> Bool {
   opt_count = if query.edns is none { 0 } else { 1 }
-  end = bytes.size - opt_count * 11
+  end = bytes.size - opt_count * 11 - options.size
   has_sections(
     bytes,
     end,
@@ -118,8 +118,17 @@ spec fn has_body(bytes: [u8], query: Query, reply: Reply) -> Bool {
     additional_in(bytes) - opt_count,
     query,
     reply,
-  ) and (opt_count == 0 or (appears_at(bytes, [0, 0, 41], end) and bytes.be16(end + 9) == 0))
+  )
+    and (opt_count == 0
+      or (appears_at(bytes, [0, 0, 41], end)
+        and bytes.be16(end + 9) == options.size
+        and bytes.ends_with(options)))
 }
+
+pub spec fn asks_for_id(query: Query) -> Bool { query.edns is some(edns) and edns.asks_for_id }
+
+// The option that tells a caller the ID (RFC 5001, section 2.3).
+pub spec fn id_bytes(id: ServerId) -> [u8] { [0, 3, 0, u8(id.size)] + id }
 
 // Whether the header counts every record that's required.
 spec fn is_complete(bytes: [u8], query: Query, reply: Reply) -> Bool {
@@ -129,9 +138,13 @@ spec fn is_complete(bytes: [u8], query: Query, reply: Reply) -> Bool {
 }
 
 // Whether a caller who reads the bytes gets the reply, or else whole sets of it and is told so.
-pub spec fn conveys(bytes: [u8], query: Query, reply: Reply) -> Bool {
+// The only option that they can have is the ID, for a caller who asked.
+pub spec fn conveys(bytes: [u8], query: Query, reply: Reply, id: ServerId?) -> Bool {
   has_header(bytes, query, reply)
-    and has_body(bytes, query, reply)
+    and (has_body(bytes, query, reply, [])
+      or (asks_for_id(query)
+        and id is some(text)
+        and has_body(bytes, query, reply, id_bytes(text))))
     and (says_truncated(bytes) or is_complete(bytes, query, reply))
 }
 
@@ -150,7 +163,7 @@ pub fn encode(query: Query, reply: Reply, transport: Transport, id: ServerId?) -
   // No set is sent in part, and nothing that's required is left out without saying so.
   claim is_whole_sets(answers_in(result), reply.answers)
   claim is_whole_sets(authority_in(result), reply.authority)
-  claim conveys(result, query, reply)
+  claim conveys(result, query, reply, id)
   claim if transport == :tcp and is_one_set(query, reply) { not says_truncated(result) }
 
   // This is why a search can stop at a certain number of records.
@@ -192,7 +205,10 @@ pub fn encode(query: Query, reply: Reply, transport: Transport, id: ServerId?) -
     and additional_in(bytes) == body.additional_count + opt_count
   prove says_truncated(bytes) == body.is_truncated
   prove has_header(bytes, query, reply)
-  prove has_body(bytes, query, reply)
+  spec options = bytes[12 + body.bytes.size + opt_count * 11..]
+  prove options.is_empty()
+    or (asks_for_id(query) and id is some(text) and options == id_bytes(text))
+  prove has_body(bytes, query, reply, options)
   bytes
 }
 
@@ -280,4 +296,40 @@ fn put_opt(edit bytes: List<u8>, edns: Edns, status: Status, id: ServerId?, limi
   } else {
     bytes.put_be16(0)  // There are no options.
   }
+}
+
+// ## What asking for the ID changes
+
+// Whether a caller is owed the ID, going by the reply that it would get without one. That mustn't
+// say FORMERR or BADVERS, whose high bits are in the OPT record, and it has to leave room.
+pub spec fn is_owed_id(plain: [u8], query: Query, transport: Transport, id: ServerId) -> Bool {
+  asks_for_id(query)
+    and code_in(plain) != 1
+    and plain.get(plain.size - 6) == 0
+    and is_acceptable(plain.size + 4 + id.size, query, transport)
+}
+
+// The same reply, with the ID in the empty OPT record at its end.
+pub spec fn with_id(plain: [u8], id: ServerId) -> [u8] {
+  plain[..max(plain.size - 2, 0)] + big_endian_bytes(4 + id.size, 2) + id_bytes(id)
+}
+
+pub proof fn id_is_appended(query: Query, reply: Reply, transport: Transport, id: ServerId) {
+  spec plain = encode(query, reply, transport, none)
+  claim encode(query, reply, transport, id)
+    == if is_owed_id(plain, query, transport, id) { with_id(plain, id) } else { plain }
+}
+
+// Whether two queries say the same, apart from whether they ask for the ID.
+pub spec fn are_alike(one: Query, other: Query) -> Bool {
+  one.header == other.header
+    and one.question == other.question
+    and one.edns?.max_size == other.edns?.max_size
+    and one.edns?.version == other.edns?.version
+    and one.edns?.flags == other.edns?.flags
+}
+
+pub proof fn asking_is_ignored(one: Query, other: Query, reply: Reply, transport: Transport) {
+  require are_alike(one, other)
+  claim encode(one, reply, transport, none) == encode(other, reply, transport, none)
 }

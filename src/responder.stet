@@ -31,12 +31,14 @@ pub fn respond(catalog: Catalog, message: [u8], transport: Transport, id: Server
     if ordinary_question(asked) is some(question) {
       // The bytes convey a reply that keeps all the rules.
       answer = lookup.answer(catalog, question.name, question.type_code, transport)
-      conveys(bytes, asked, answer)
+      conveys(bytes, asked, answer, id)
         and is_right(catalog, question.name, question.type_code, transport, answer)
         and (says_truncated(bytes) or not is_too_long(answer, transport))
         and does_no_harm(bytes, catalog, question)
     } else {
-      any status: Status { is_error(status) and conveys(bytes, asked, Reply { status }) }
+      any status: Status {
+        is_error(status) and conveys(bytes, asked, Reply { status }, id)
+      }
     }
   }
 
@@ -49,8 +51,8 @@ pub fn respond(catalog: Catalog, message: [u8], transport: Transport, id: Server
   chosen = reply_to(catalog, request, transport)
   encoded = reply.encode(request, chosen, transport, id)
   proof rules.too_long_has_many_records(chosen, transport)
-  proof keeps_rules(encoded, catalog, request, transport, chosen)
-  proof if transport == :tcp { set_is_fetched(encoded, catalog, request, chosen) }
+  proof keeps_rules(encoded, catalog, request, transport, chosen, id)
+  proof if transport == :tcp { set_is_fetched(encoded, catalog, request, chosen, id) }
   encoded
 }
 
@@ -132,8 +134,8 @@ spec fn fetches_whole(bytes: [u8], catalog: Catalog, asked: Query) -> Bool {
     and set_end(bytes, 12 + question.bytes.size, NamedSet { owner: question.name, set }) is not none
 }
 
-proof fn set_is_fetched(bytes: [u8], catalog: Catalog, asked: Query, given: Reply) {
-  require identical(given, reply_to(catalog, asked, :tcp)), conveys(bytes, asked, given)
+proof fn set_is_fetched(bytes: [u8], catalog: Catalog, asked: Query, given: Reply, id: ServerId?) {
+  require identical(given, reply_to(catalog, asked, :tcp)), conveys(bytes, asked, given, id)
   require not (is_one_set(asked, given) and says_truncated(bytes))
   claim fetches_whole(bytes, catalog, asked)
 
@@ -143,8 +145,15 @@ proof fn set_is_fetched(bytes: [u8], catalog: Catalog, asked: Query, given: Repl
   rules.published_set_stands_alone(catalog, question.name, question.type_code, :tcp, given, set)
 }
 
-proof fn own_set_is_shown(bytes: [u8], zone: Zone, asked: Query, question: Question, given: Reply) {
-  require asked.question == question, conveys(bytes, asked, given)
+proof fn own_set_is_shown(
+  bytes: [u8],
+  zone: Zone,
+  asked: Query,
+  question: Question,
+  given: Reply,
+  id: ServerId?,
+) {
+  require asked.question == question, conveys(bytes, asked, given, id)
   require gives_own(zone, question.name, question.type_code, given)
   claim shows_own(bytes, zone, question)
 }
@@ -155,8 +164,9 @@ proof fn keeps_rules(
   asked: Query,
   transport: Transport,
   given: Reply,
+  id: ServerId?,
 ) {
-  require identical(given, reply_to(catalog, asked, transport)), conveys(bytes, asked, given)
+  require identical(given, reply_to(catalog, asked, transport)), conveys(bytes, asked, given, id)
   claim if ordinary_question(asked) is some(question) {
     is_right(catalog, question.name, question.type_code, transport, given)
       and does_no_harm(bytes, catalog, question)
@@ -174,6 +184,47 @@ proof fn keeps_rules(
     }
   } else if zone.has(question.name) {
     rules.no_wildcard_overrides(catalog, zone, question.name, question.type_code, transport, given)
-    own_set_is_shown(bytes, zone, asked, question, given)
+    own_set_is_shown(bytes, zone, asked, question, given, id)
   }
+}
+
+// ## Asking for the ID
+
+// A server with an ID sends the same bytes as one without, apart from that option where it's owed.
+pub proof fn id_is_all_that_differs(
+  catalog: Catalog,
+  message: [u8],
+  transport: Transport,
+  id: ServerId,
+) {
+  claim if respond(catalog, message, transport, none) is some(plain)
+      and query.parse(message) is some(asked) {
+    respond(catalog, message, transport, id) is some(bytes)
+      and bytes
+        == if reply.is_owed_id(plain, asked, transport, id) {
+          reply.with_id(plain, id)
+        } else {
+          plain
+        }
+  }
+
+  asked = query.parse(message) else return
+  reply.id_is_appended(asked, reply_to(catalog, asked, transport), transport, id)
+}
+
+// And one without an ID sends the same bytes whether or not it's asked.
+pub proof fn asking_changes_no_answer(
+  catalog: Catalog,
+  one: [u8],
+  other: [u8],
+  transport: Transport,
+) {
+  require query.parse(one) is some(first)
+    and query.parse(other) is some(second)
+    and reply.are_alike(first, second)
+  claim respond(catalog, one, transport, none) == respond(catalog, other, transport, none)
+
+  first = query.parse(one) else return
+  second = query.parse(other) else return
+  reply.asking_is_ignored(first, second, reply_to(catalog, first, transport), transport)
 }
