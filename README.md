@@ -15,6 +15,16 @@ It exits with 2 for a bad option or zone file, whose line it names, and with 1 i
 
 It has no zone transfers, updates or DNSSEC. It answers anyone who can reach it, at any rate, so keep it on your own network.
 
+## Asking which server answered
+If several copies share an address, give each an ID of 1 to 255 printable ASCII characters, which include the space:
+
+    tmp/main --listen 127.0.0.1:5300 --zone zones/example.test.zone --id ns-east
+    dig @127.0.0.1 -p 5300 +nsid www.example.test
+
+A query that has EDNS option 3 (NSID, RFC 5001) then gets the ID with its usual reply, unless that's FORMERR or BADVERS. Without `--id`, the option is ignored.
+
+The ID takes 4 bytes and its own length, and never displaces a record. If the reply has no room left for it, it's left out, so give a larger size or ask something shorter. A short ID fits more often.
+
 ## Limits on TCP callers
 - A query may have 65,535 bytes. A caller may send many without waiting, and gets their replies in order.
 - A connection is closed if it's silent for five seconds, or if one message takes over five seconds to arrive.
@@ -53,11 +63,17 @@ These hold for any zones, once they're loaded, and any query, once it's read, ov
 - Unless it's marked truncated, a reply has all of its answer and authority sets, and the addresses that a referral needs.
 - Working out the reply to a message always ends, and never panics. There's a reply unless the message is a response, or is shorter than a header. A datagram that's over 4096 bytes is dropped before that.
 
-The claims' terms are in src/rules.stet and src/wire.stet. The proofs that a job ends don't say how long it takes, and none covers running out of memory.
+### The server's ID
+- A query that's read as not asking for the ID gets the same bytes as from a server that has none, with no option.
+- One that's read as asking gets those same bytes, but for exactly the ID as the OPT record's one option. The ID is left out just if the reply is FORMERR or BADVERS, or if it would take the reply over its limit.
+- Two queries that are read alike, except that one asks, get the same reply apart from that option.
+
+The claims' terms are in src/rules.stet, src/wire.stet and src/reply.stet. The proofs that a job ends don't say how long it takes, and none covers running out of memory.
 
 ## What's only tested
 - That a zone file's text gives the records that it says. The tests draw files in several layouts, with either line ending, with a faulty entry whose line has to be named, and with damaged bytes.
 - Telling a well-formed query from a malformed one, reading its EDNS size, and which error an unsupported query gets. The proofs would allow FORMERR for every query, so the tests draw good ones as well as flawed ones.
+- Reading whether a query asks for the ID, that the option doesn't change how the rest of it is read, and that the ID is the text of `--id`. The tests draw lists of options, and compare replies with and without option 3 on both sides of the size limit.
 - That TCP and UDP agree. Each is proved to keep the rules above, and the tests compare their replies on generated zones, with chains and sets on both sides of UDP's limits.
 - That any other reply is truncated only when it has to be, that repeated names are compressed, and that each type and status has its standard number. The tests read replies with a decoder of their own, which checks the compression of every name.
 - That the optional addresses are added when there's room. All three sections are also compared with a slow model, on generated zones that are nested or side by side, for every type and for DS and ANY.
