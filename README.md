@@ -43,10 +43,12 @@ They're in the usual format (RFC 1035), as in [the sample](zones/example.test.zo
 ### Loading zones
 - Reading a zone file always ends and never panics, whatever is in it. It gives a zone, or a mistake whose line is in the file. The server doesn't listen if it found a mistake, or two files for one zone. Finding the mistakes, and naming the very line, are only tested.
 - Adding a record puts it in its name's one set of that type, which has the lowest of their TTLs, and keeps every other record. Its name and that name's ancestors then exist. It's refused exactly if it's outside the zone, is a second SOA, delegates a wildcard, would put an alias beside another record, or would take its set over 65,000 bytes.
-- Adding a zone loses no name or record, and the names between an outer zone and an inner one exist.
+- Adding a zone loses no name or record, and the names between an outer zone and an inner one exist. But only the closest zone answers for a name, so an outer zone's records are never served if they're inside an inner one.
 
 ### Answers
-These hold for any zones, once they're loaded, and any query, once it's read, over UDP and TCP alike. They're proved of the bytes that `responder.respond` returns, and the server sends no others, apart from each one's length over TCP. It sends each reply once, to the caller who asked, unless the connection ends first. A truncated reply may lack the records that they mention.
+These hold of the bytes that are sent, over UDP and TCP alike, for any zones and any ordinary query. That's a well-formed query in class IN or ANY, with EDNS version 0 or no EDNS, that isn't for a zone transfer, MAILA or MAILB. The reply to anything else is an error, with none of the zones' records.
+
+The proofs begin once the zones are loaded and the query is read, and reading either correctly is only tested. A truncated reply may lack the records that these rules mention.
 - A name that exists is never reported as nonexistent. NXDOMAIN is only said of the name that was asked for, or of the target of the last alias in the reply, and only if the closest zone has neither that name nor a wildcard that covers it.
 - A wildcard never overrides a name that exists. Each set in the answer section that's under such a name is that name's own. A missing name only gets the sets of the wildcard directly below its closest ancestor that exists.
 - Aliases are followed until they reach an answer, a missing name, a delegation or the edge of our zones, or form a loop, which gets SERVFAIL. The answer section has those aliases and all the sets of the requested type at their end, once each, and nothing else.
@@ -57,16 +59,18 @@ These hold for any zones, once they're loaded, and any query, once it's read, ov
 
 ### Replies
 - A UDP reply is never larger than 512 bytes or the EDNS size that was read from the query, whichever is more, nor than 4096. A TCP reply is never over 65,535 bytes.
-- Over TCP, a query for a name and a type that the server has a set for, the name's own or a wildcard's, gets that whole set and is never truncated. That leaves out delegated names, whose referrals can be truncated.
-- Each step on a connection takes exactly one message and its length from the stream, however the bytes arrived, and sends that message's reply.
-- After its header, a reply has the caller's own question, then exactly the records that the header counts. In all three sections they're whole sets, and each record's name, TTL and value read back as the zone has them. Every compression pointer leads backward to the right name.
-- Unless it's marked truncated, a reply has all of its answer and authority sets, and the addresses that a referral needs.
-- Working out the reply to a message always ends, and never panics. There's a reply unless the message is a response, or is shorter than a header. A datagram that's over 4096 bytes is dropped before that.
+- Over TCP, an ordinary query for a name and a type that the server has a set for, the name's own or a wildcard's, gets that whole set and is never truncated. That leaves out referrals, queries for ANY, and sets that are reached through an alias, which can all be truncated even over TCP.
+- Each message that's read from a connection is exactly the next one that the caller sent, however its bytes were split.
+- A message's reply is sent once, to the caller who asked, unless the connection ends first. Nothing else is sent, apart from each reply's length over TCP. That the server keeps reading messages is only tested.
+- After its header, a reply has the caller's own question, if the query was well formed, and then exactly the records that the header counts. In all three sections they're whole sets, and each record's name, TTL and value read back as the zone has them. Every compression pointer leads backward to the right name.
+- Unless it's marked truncated, a reply has all of its answer and authority sets, and the addresses that a referral needs. That a reply which fits isn't truncated is only tested, apart from the rule for TCP above.
+- Working out the reply to a message always ends, and never panics. There's a reply unless the message is a response, or is shorter than a header. That doesn't cover a datagram over 4096 bytes, which is dropped unread.
 
 ### The server's ID
-- A query that's read as not asking for the ID gets the same bytes as from a server that has none, with no option.
-- One that's read as asking gets those same bytes, but for exactly the ID as the OPT record's one option. The ID is left out just if the reply is FORMERR or BADVERS, or if it would take the reply over its limit.
-- Two queries that are read alike, except that one asks, get the same reply apart from that option.
+Telling whether a query asks for the ID, reading the rest of it the same way when it does, and taking the ID from `--id` are only tested. Given those:
+- A query that doesn't ask is never told the ID, and gets the same bytes as from a server that has none.
+- A query that asks gets exactly the ID, as its reply's one EDNS option. The ID is left out just if the reply is FORMERR or BADVERS, or has no room for it.
+- Asking changes nothing else in the reply.
 
 The claims' terms are in src/rules.stet, src/wire.stet and src/reply.stet. The proofs that a job ends don't say how long it takes, and none covers running out of memory.
 
