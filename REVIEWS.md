@@ -27,3 +27,33 @@ Each of these was seen, and could hurt a user. None is counted as a bug, since i
 7. **Names with many labels are costly.** An IPv6 reverse zone of 50,000 scattered addresses is a file of 2.4 MB, and took 830 MB to load. One reply with 245 hosts of 120 labels took 23 MB to work out, where README.md allows a connection a few hundred kilobytes. A chain of 6,000 aliases with such names took 1.9 GB to load, and 13 s for one TCP query.
 8. **SIGHUP kills the server,** with no message. Other name servers take it as a request to reload their zones.
 9. **Asking for the ID can lose a reply,** if it takes a datagram over 4096 bytes. A padded query of 4096 is answered, and with option 3 it gets nothing.
+
+## 2027-01-06, at aa3218d
+**No bug was found.** The code is the same as in the review above, so this one looked where that didn't.
+
+### What was tried
+All of it ran against the built server, on loopback addresses.
+- **Real resolvers.** About 25 lookups each with Go's, Node's (c-ares) and glibc's: aliases, wildcards, referrals, reverse names, and sets of up to 4,062 addresses or 1,000 SRV records, which they had to fetch over TCP. All read the replies rightly, except in item 6 below.
+- **The edge of each size.** In 6,030 pairs of a name and a size around 512, 1232 and 4096 bytes, a reply was truncated just when it didn't fit, and had the ID just when there was room. The same went for 65,535 bytes over TCP. A caller that didn't ask was served as fast with `--id` as without.
+- **Zone files.** About 50 more, with common slips, relative origins, wildcards that are aliases or only have names below them, and odd glue. Also UTF-16, odd file names, links and a loop of links.
+- **TCP's clock.** Messages that begin late, overlap, or straddle the five seconds. Three million queries in 12 s on one connection all came back in order. 40,000 reset connections leaked no descriptors, and left the server at 13 MB or less. 512 callers that sent the largest queries and never read took 109 MB.
+- **The process.** `[::1]`, `localhost`, 8 to 1,024 descriptors, closed standard streams, a freeze of 35 s, and SIGTERM just after starting. With 500 busy connections, even on one core, UDP was answered within 0.03 s, SIGTERM took 0.6 s, and a new server started on the port.
+
+Listening on every interface, and running under a memory limit, still haven't been tried.
+
+### For the owner to decide
+Each of these was seen, and none is counted as a bug. The zone is `lan`. The nine items above still stand.
+
+1. **A delegation that can't be followed loads without a warning.** With `lab NS s.lab` and no address for `s.lab`, the referral has no address and isn't marked truncated. The same happens if the address is in the file, but an inner zone that lacks it hides it. A zone with no NS records of its own loads too.
+2. **Some common slips are valid zone text, so they load too,** though rule 7 might lead you to expect a warning.
+   - Without its last dot, `x CNAME web.lan` leads to `web.lan.lan`, and gets NXDOMAIN.
+   - `lab NS 10.0.0.2` names the host `10.0.0.2.lan`, and so does an address in an MX record.
+   - Without quotes, `x TXT v=DKIM1; k=rsa; p=abc` is served as `v=DKIM1`.
+3. **An inner zone takes names from the outer one's wildcard.** With `* A 10.0.0.9` in `lan`, adding the zone `a.b.lan` turns `x.b.lan` to NXDOMAIN. That follows from NOTES.md, since `b.lan` then exists.
+4. **Loading time grows with the square of the number of zones, and of a set's size.** 4,096 small zones took 0.2 s, 16,384 took 3 s, and 65,536 took 50 s, which is one for each /24 of 10.0.0.0/8. A million addresses in sets of 4,000 took 11 s. A restart answers nobody for that long.
+5. **One caller's UDP flood makes the rest lose queries.** README.md says that there's no limit on rate. TCP was still answered at once.
+6. **Go's resolver can't read a reply whose names are nested very deeply.** For 14 MX records on one name, with the hosts `m`, `a.m`, `a.a.m` and so on, it says "cannot unmarshal DNS message". Nine such hosts work. The reply is legal, and the other two resolvers read it.
+7. **A second `--listen` replaces the first without a warning,** though `--zone` can be repeated. Given two addresses, the server only answers on the last. The same goes for `--id`.
+8. **Two lines of NOTES.md say more than the server does.** It refuses to start on these, and names the line.
+   - "A repeated record counts once", but the same SOA written twice is a second SOA. A saved zone transfer ends that way.
+   - Records that an inner zone hides "aren't a mistake", but a hidden CNAME beside another record is one.
