@@ -58,8 +58,8 @@ def framed(message):
     return struct.pack(">H", len(message)) + message
 
 
-def connect(address):
-    caller = socket.create_connection(address, timeout=20)
+def connect(address, source="127.0.0.1"):
+    caller = socket.create_connection(address, timeout=20, source_address=(source, 0))
     caller.setsockopt(socket.IPPROTO_TCP, socket.TCP_NODELAY, 1)
     return caller
 
@@ -71,10 +71,14 @@ def replies(caller):
             yield stream.read(int.from_bytes(length, "big"))
 
 
-def ask_tcp(address, message):
-    with connect(address) as caller:
-        caller.sendall(framed(message))
-        return next(replies(caller))
+def ask_on(caller, message):
+    caller.sendall(framed(message))
+    return next(replies(caller))
+
+
+def ask_tcp(address, message, source="127.0.0.1"):
+    with connect(address, source) as caller:
+        return ask_on(caller, message)
 
 
 def ask_udp(address, message):
@@ -173,7 +177,26 @@ def check_many_at_once(address):
             for i, caller in enumerate(callers):
                 caller.sendall(framed(query("ns.lan", id=i)))
             for i, caller in enumerate(callers):
-                assert summary(next(replies(caller))) == (i, NOERROR, False, 1)
+                reply = next(replies(caller))
+                assert (summary(reply), reply[-4:]) == ((i, NOERROR, False, 1), bytes([10, 0, 0, 1]))
+
+
+def check_crowding(address, message):
+    """One address sends this every second, on all that it can get of 600 connections."""
+    with ExitStack() as stack:
+        callers = []
+        for _ in range(600):
+            with suppress(ConnectionError):
+                callers.append(stack.enter_context(connect(address)))
+                callers[-1].sendall(framed(message))
+        for _ in range(10):
+            time.sleep(1)
+            for caller in callers:
+                with suppress(ConnectionError):
+                    caller.sendall(framed(message))
+            reply = ask_tcp(address, query("pool.lan"), source="127.0.0.2")
+            assert (len(reply), summary(reply)) == (1306, (7, NOERROR, False, 80))
+        assert sum(map(is_open, callers)) >= 256
 
 
 def open_slow_callers(stack, address):
@@ -264,6 +287,9 @@ with running() as (server, address):
     check_half_close(address)
     check_many_at_once(address)
     check_slow_callers(server, address)
+for message in [query("ns.lan"), b""]:
+    with running() as (_, address):
+        check_crowding(address, message)
 for message in [b"", query("ns.lan"), query("c0.lan"), query("a." * 32_758 + "b")]:
     with running() as (_, address):
         check_flood(address, message)
