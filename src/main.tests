@@ -1,5 +1,8 @@
 // These tests run the real main on a simulated network and clock.
+import addr
 import codec
+import fake_net
+import sockets
 import tasks
 import server/scenarios {
   checkpoint, listen_at, run_command, send_sigterm, start, udp_connect_to, udp_listen_at, wait,
@@ -8,11 +11,40 @@ import server/scenarios {
 import ./client { framed, unframed }
 import ./samples { address_lines, found, zone_text }
 
+// The simulated network shows a caller's address only in its key. So this makes one up from that,
+// and puts them all in one subnet.
+type CallerAddresses {}
+
+CallerAddresses is sockets.Sockets {
+  fn peer_address(self, c: net.Conn) -> sockets.SocketAddress? {
+    key = try Net.peer_key(c)
+    :ip(addr.Endpoint { address: :v6(0xfd00 << 48, key.subnet), port: 50_000 }, 0)
+  }
+
+  forward open,
+    pair,
+    set_option,
+    get_option,
+    bind,
+    listen,
+    connect,
+    local_address,
+    original_destination,
+    peer_credentials,
+    peer_namespaces,
+    set_permissions,
+    send_descriptors,
+    receive_descriptors,
+    inherited,
+    inherited_input,
+    interfaces
+}
+
 with scenarios
 
 fn with_server(scenario: fn()) {
   scenarios.run(
-    main,
+    () => with sockets.Sockets = CallerAddresses {} { main() },
     settings: ["--listen", "127.0.0.1:8090", "--zone", "lan.zone", "--zone", "lab.zone"],
     files: [
       ("lan.zone", zone_text("lan", "www A 10.0.0.1\n" + address_lines("pool", 80))),
@@ -129,6 +161,67 @@ test "each message has five seconds of its own, even after a pause or one that g
       expect send_tcp("ann", message[..1]).is_empty()
       wait(4s)
       expect send_tcp("ann", message[1..]).size == if message == www_query() { 1 } else { 0 }
+    }
+  })
+}
+
+fn connections_from(address: Str, count: Int) -> List<net.Conn> {
+  fake_net.at(address)
+  List.filled_by(count, _ => net.connect("127.0.0.1", 8090))
+}
+
+// Asks on all the connections at once, and returns how many get the answer.
+fn count_answered(connections: [net.Conn]) -> Int {
+  for connection in connections { _ = Net.write(connection, www_query()) }
+  connections.count(connection => {
+    var bytes = List<u8>()
+    Net.read(connection, edit bytes, 65_537) is :ok(_) and bytes.ends_with([10, 0, 0, 1])
+  })
+}
+
+table Network | greedy: Str          | neighbor: Str {
+  loopback    | "127.0.0.1"          | "127.0.0.2"
+  private     | "10.0.0.7"           | "10.0.0.8"
+  public      | "93.184.216.7"       | "93.184.216.8"
+  private_v6  | "fd00:0:0:7::1"      | "fd00:0:0:8::1"
+  public_v6   | "2606:2800:220:7::1" | "2606:2800:220:8::1"
+}
+
+test "a busy address keeps 256 connections, and leaves room for the next address" {
+  network = each(Network.all)
+  with_server(() => {
+    held = connections_from(network.greedy, 600)
+    expect count_answered(held) >= 256
+    expect count_answered(connections_from(network.neighbor, 64)) == 64
+    expect count_answered(held[..256]) == 256
+  })
+}
+
+type Sending = queries | empty_messages | one_byte | nothing
+type Burst = u16 where it <= 600
+type Rounds = List<(Burst, Sending)> where it.size <= 4
+
+fn bytes_for(sending: Sending) -> List<u8> {
+  match sending {
+    :queries => www_query()
+    :empty_messages => framed([])
+    :one_byte => [0]
+    :nothing => []
+  }
+}
+
+test "whatever one address opens and sends, a caller at the next one is answered" (
+  network: Network,
+  rounds: Rounds,
+) {
+  with_server(() => {
+    var held = List<net.Conn>()
+    for (burst, sending) in rounds {
+      held.append(connections_from(network.greedy, burst))
+      for connection in held { _ = Net.write(connection, bytes_for(sending)) }
+      expect count_answered(connections_from(network.neighbor, 8)) == 8
+      wait(2s)
+      expect count_answered(connections_from(network.neighbor, 8)) == 8
     }
   })
 }
