@@ -16,6 +16,7 @@
 10. No TCP caller, however slow or hostile, can crash the server, or stop it from answering over UDP.
 11. A caller that doesn't ask for the server's ID is never told it, and gets the same bytes as from a server that has none, as fast.
 12. Asking for the ID never changes the answer. I get the same code, flags and records as the same query gets without that option.
+13. No one address can take all of the TCP connections. However many it opens and keeps in use, callers at other addresses are still answered.
 
 ## Other rules
 - A name outside every zone, or a class other than IN or ANY, is REFUSED.

@@ -29,7 +29,10 @@ The ID takes 4 bytes and its own length, and never displaces a record. If the re
 - A query may have 65,535 bytes. A caller may send many without waiting, and gets their replies in order.
 - A connection is closed if it's silent for five seconds, or if one message takes over five seconds to arrive.
 - It's also closed if the caller takes none of a waiting reply for five seconds, which can take a second or two more to notice. The server only sees what the caller's system accepts, and that can come in steps of a few hundred kilobytes.
-- It serves 512 connections at once, given 1,024 file descriptors and 256 MB of memory, and logs it if it has to lower that. Beyond its limit, a new connection replaces one that has yet to ask anything, or else is turned away.
+- It serves 512 connections at once, given 1,024 file descriptors and 256 MB of memory, and logs it if it has to lower that. A connection that's turned away is closed with no reply.
+- One address can hold 320 of them, and is turned away beyond that. Once 448 are in use, only an address that has fewer than eight gets another, so a second busy address gets 128. These numbers shrink in step if the 512 is lowered, apart from the eight.
+- For the last 64 connections, all the addresses in an IPv6 /48 count as one. So an IPv6 network gets 448 in all.
+- When all 512 are in use, a new connection is turned away, unless four or more of them have yet to ask anything. Then it can replace one of the newest of those.
 - The server stops reading from a caller whose replies are backed up, so each connection holds a few hundred kilobytes at most.
 
 ## Zone files
@@ -83,3 +86,4 @@ The claims' terms are in src/rules.stet, src/wire.stet and src/reply.stet. The p
 - That the optional addresses are added when there's room. All three sections are also compared with a slow model, on generated zones that are nested or side by side, for every type and for DS and ANY.
 - The socket loops, starting and stopping. test/run.py runs the built server with 230,000 records, the largest messages, 16 callers at once, and damaged files of several megabytes.
 - The limits on TCP callers, and that none can crash the server or hold up UDP. test/tcp.py runs it with 256 connections at once, with silent, trickling and half-closed ones and some that never read, and with floods from 600.
+- That one address can't shut the others out of TCP. test/tcp.py keeps all the connections that one can get in use while another asks. IPv6 callers, and the exact shares, are only tested on a simulated network.

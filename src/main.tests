@@ -197,6 +197,41 @@ test "a busy address keeps 256 connections, and leaves room for the next address
   })
 }
 
+test "an address has 320 connections, the next 128, and the last 64 go eight to an address" {
+  with_server(() => {
+    var held = List<net.Conn>()
+    for i, share in [320, 128, 8, 8, 8, 8, 8, 8, 8, 8, 0] {
+      opened = connections_from("10.0.1.{i}", share + 1)
+      expect count_answered(opened) == share
+      held.append(opened)
+    }
+
+    // Closing them gives each address its share back.
+    held.clear()
+    wait(100ms)
+    expect count_answered(connections_from("10.0.1.0", 321)) == 320
+  })
+}
+
+test "the addresses of one IPv6 network have 448 connections in all" {
+  with_server(() => {
+    var held = List<net.Conn>()
+    for i in 1..=3 { held.append(connections_from("fd00:0:0:{i}::1", 150)) }
+    expect count_answered(held) == 448
+    expect count_answered(connections_from("fd01::1", 1)) == 1
+  })
+}
+
+test "a full server only replaces a connection that has yet to ask if there are four such" {
+  silent_count = each(1..=5)
+  with_server(() => {
+    var held = List<net.Conn>()
+    for i in 0..512 { held.append(connections_from("10.0.1.{i / 4}", 1)) }
+    expect count_answered(held[silent_count..]) == 512 - silent_count
+    expect count_answered(connections_from("10.0.2.1", 1)) == if silent_count >= 4 { 1 } else { 0 }
+  })
+}
+
 type Sending = queries | empty_messages | one_byte | nothing
 type Burst = u16 where it <= 600
 type Rounds = List<(Burst, Sending)> where it.size <= 4

@@ -6,11 +6,13 @@ import server/listener { Connection }
 import ./catalog { Catalog }
 import ./reply { ServerId }
 import ./responder
+import ./seats { Ledger, Seats }
 
 const patience = 5s
 
 const options: listener.Options = listener.Options {
   max_connections: 512,
+  max_per_address: 448,  // This keeps the last 64 for addresses that have few.
   files_per_connection: 0,
   memory_per_connection: 256 << 10,  // the largest query and reply, and a buffer for each
   idle_timeout: patience,
@@ -28,13 +30,18 @@ pub fn serve(socket: net.Conn, catalog: Catalog, id: ServerId?) {
     Log.line("a caller that doesn't read is only timed once its buffer is full: {reason}")
   }
 
-  listener.serve_on(
-    socket,
-    options,
-    () => Net.accept(socket),
-    connection => converse(edit connection, catalog, id),
-    (_, _) => {},
-  )
+  // One address is owed 256 of the 512. It gets 320, since a connection that it has just closed
+  // still counts until the server notices.
+  share = (options.effective_max_connections() * 5).ceil_div(8)
+  with Seats = Ledger.new(max_per_address: share) {
+    listener.serve_on(
+      socket,
+      options,
+      () => seats.accept(socket),
+      connection => converse(edit connection, catalog, id),
+      (_, _) => {},
+    )
+  }
 }
 
 fn converse(edit connection: Connection, catalog: Catalog, id: ServerId?) {

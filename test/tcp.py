@@ -181,6 +181,18 @@ def check_many_at_once(address):
                 assert (summary(reply), reply[-4:]) == ((i, NOERROR, False, 1), bytes([10, 0, 0, 1]))
 
 
+def check_replacing(address):
+    """A caller that keeps 256 connections can close each and open another at once."""
+    callers = [connect(address) for _ in range(256)]
+    for _ in range(3):
+        for i in range(256):
+            callers[i].close()
+            callers[i] = connect(address)
+        assert all(ask_on(caller, query("ns.lan"))[-4:] == bytes([10, 0, 0, 1]) for caller in callers)
+    for caller in callers:
+        caller.close()
+
+
 def check_crowding(address, message):
     """One address sends this every second, on all that it can get of 600 connections."""
     with ExitStack() as stack:
@@ -247,7 +259,7 @@ def check_slow_callers(server, address):
 def check_flood(address, message):
     """More callers than the server takes send this message over and over, and read all they get."""
     with ExitStack() as stack:
-        callers = [stack.enter_context(connect(address)) for _ in range(600)]
+        callers = [stack.enter_context(connect(address, f"127.0.1.{1 + i // 6}")) for i in range(600)]
         batch = framed(message) * (65_537 // len(framed(message)))
         unsent = {caller.fileno(): batch for caller in callers}
         poll = select.poll()
@@ -286,6 +298,7 @@ with running() as (server, address):
     check_sizes(address)
     check_half_close(address)
     check_many_at_once(address)
+    check_replacing(address)
     check_slow_callers(server, address)
 for message in [query("ns.lan"), b""]:
     with running() as (_, address):
