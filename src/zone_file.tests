@@ -1,3 +1,5 @@
+import ./catalog { Catalog }
+import ./client
 import ./samples { address_lines, ask, catalog_of, found }
 
 const head = "$ORIGIN example.org.\n@ 60 IN SOA ns admin 1 2 3 4 5\n"
@@ -66,6 +68,49 @@ test complaint {
 test "a carriage return doesn't hide a record, or end up in one" {
   line = each("x TXT a ; old\ry A 10.0.0.1\n", "x TXT a\ry A 10.0.0.1\n", "x TXT a\\\r\n")
   expect complaint(head + line).starts_with("3: ")
+}
+
+// What follows this is line 6.
+const lan_head = "$ORIGIN lan.\n$TTL 60\n@ SOA ns admin 1 2 3 4 60\n@ NS ns\nns A 10.0.0.1\n"
+
+fn served(text: Str) -> Catalog {
+  var catalog = Catalog.new()
+  expect catalog.add(parse(text))
+  catalog
+}
+
+fn unprintable(line: Int, escape: Str) -> Text {
+  "{line}: a name has the byte {escape}, which isn't printable ASCII"
+}
+
+test "a pasted character in a name is a mistake, which gives its first byte" {
+  (line, escape) = each(
+    ("web\u{a0} A 10.0.0.5", `\194`),
+    ("web\u{200b} A 10.0.0.5", `\226`),
+    ("\u{feff}web A 10.0.0.5", `\239`),
+    ("\u{0}web A 10.0.0.5", `\000`),
+    ("my\u{2013}web A 10.0.0.5", `\226`),
+    ("café A 10.0.0.5", `\195`),
+    (`caf\é A 10.0.0.5`, `\195`),
+    ("www CNAME café", `\195`),
+    ("@ MX 10 café", `\195`),
+    ("$ORIGIN café.lan.", `\195`),
+    ("\u{feff}$ORIGIN lan.", `\239`),
+    ("a..{"é".repeat(200)} A 10.0.0.5", `\195`),
+  )
+  expect complaint(lan_head + line) == unprintable(6, escape)
+}
+
+test "an escape still puts any byte in a name, and strings and comments may have any" {
+  records = [`caf\195\169 A 10.0.0.5`, `my\ printer A 10.0.0.6`, `t TXT "café" é ; naïve`]
+  catalog = served("\u{feff}" + lan_head + records.join("\n"))
+  (name, type_name, value, size) = each(
+    ("café.lan", "A", "10.0.0.5", 43),
+    ("my printer.lan", "A", "10.0.0.6", 48),
+    ("t.lan", "TXT", "café é", 44),
+  )
+  expect ask(catalog, name, type_name) == found(["{name}. 60 {type_name} {value}"])
+  expect samples.send(catalog, client.query(name, type_name)).size == size
 }
 
 const too_large = "the name's records of this type come to over 65000 bytes"
