@@ -2,7 +2,7 @@
 import addr
 import ./name { Label, Name, max_name_size, wire_size }
 import ./record { Kind, Seconds, ShortString, Soa, Strings, Value }
-import ./tokens { Entry, Mistake, Token, find_unescaped, unescape }
+import ./tokens { Entry, Mistake, Token, find_unescaped, has_escape, unescape }
 
 const dot = ascii_set(".")
 const digits = ascii_set("0123456789")
@@ -36,8 +36,18 @@ pub fn Fields.finish(self) {
   if @peek() is some(text) { fail @invalid(text, "expected here") }
 }
 
+// Whether each of the label's bytes can be seen in `text`, as itself or as `\DDD`.
+spec fn is_visible(label: [u8], text: [u8]) -> Bool {
+  every byte in label { 32 <= byte <= 126 or has_escape(text, byte) }
+}
+
 pub fn Fields.name(edit self) -> Name {
   claim if succeeds { wire_size(result) <= max_name_size }
+  claim if succeeds {
+    every label in result {
+      is_visible(label, (old @rest)[0].text) or (@origin is some(origin) and origin.has(label))
+    }
+  }
 
   text = @word("a name")
   if text == "." { return [] }

@@ -101,9 +101,20 @@ pub fn find_unescaped(bytes: [u8], from: Size, wanted: AsciiSet) -> Size {
   bytes.size
 }
 
+// Whether `text` has this byte written as `\DDD`.
+pub spec fn has_escape(text: [u8], byte: u8) -> Bool {
+  any at in 0..text.size - 3 {
+    text[at] == '\\' and text[at + 1..at + 4].parse_digits(10) is some(code) and code == byte
+  }
+}
+
 // Replaces each `\DDD` with the byte that has that decimal value, and any other `\X` with X.
 // Returns none if an escape is incomplete or out of range.
 pub fn unescape(text: [u8]) -> List<u8>? {
+  claim if result is some(bytes) {
+    every byte in bytes { text.has(byte) or has_escape(text, byte) }
+  }
+
   var bytes = List<u8>(), at = 0
   while at < text.size {
     if text[at] != '\\' {

@@ -113,6 +113,47 @@ test "an escape still puts any byte in a name, and strings and comments may have
   expect samples.send(catalog, client.query(name, type_name)).size == size
 }
 
+// Every place where a name can be written, with % for one of its bytes.
+table Place | text: Str {
+  owner     | "a%b 1 SOA . . 1 2 3 4 5"
+  origin    | "$ORIGIN a%b."
+  primary   | "@ 1 SOA a%b . 1 2 3 4 5"
+  mailbox   | "@ 1 SOA . a%b 1 2 3 4 5"
+  ns        | "@ 1 SOA . . 1 2 3 4 5\n@ NS a%b"
+  cname     | "@ 1 SOA . . 1 2 3 4 5\nx CNAME x.a%b."
+  ptr       | "@ 1 SOA . . 1 2 3 4 5\nx PTR ( a%b )"
+  mx        | "@ 1 SOA . . 1 2 3 4 5\nx MX 1 a%b.x"
+  srv       | "@ 1 SOA . . 1 2 3 4 5\nx SRV 1 2 3 a%b"
+}
+
+// Gives the file's mistake, if it has one, when the place's byte is written this way.
+fn complaint_at(place: Place, written: [u8]) -> Text {
+  ending = if place is :origin { "\n@ 1 SOA . . 1 2 3 4 5" } else { "" }
+  text = "$ORIGIN lan.\n{place.text}{ending}".bytes.replace("%", written)
+  _ = parse(text) catch e { return "{e.line}: {e.message}" }
+  "none"
+}
+
+test "wherever a name is, a byte that isn't printable ASCII is only accepted as an escape" {
+  place = each(Place.all)
+  line = 2 + place.text.count("\n")
+  for code in 0..256 {
+    byte = u8(code)
+    escape = `\` + code.zero_pad(3)
+    expect complaint_at(place, escape) == "none"
+    if byte.is_digit() or byte == '\n' { continue }
+
+    escaped = complaint_at(place, ['\\', byte])
+    if 32 <= code <= 126 {
+      expect escaped == "none"
+      continue
+    }
+
+    expect escaped.starts_with("{line}: ") and escaped.contains(escape)
+    if byte != '\t' { expect complaint_at(place, [byte]) == escaped }  // A tab ends the name.
+  }
+}
+
 const too_large = "the name's records of this type come to over 65000 bytes"
 
 test "a name can have 4,062 addresses, however often they're repeated, but not 4,063" {
