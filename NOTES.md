@@ -17,6 +17,7 @@
 11. A caller that doesn't ask for the server's ID is never told it, and gets the same bytes as from a server that has none, as fast.
 12. Asking for the ID never changes the answer. I get the same code, flags and records as the same query gets without that option.
 13. No one address can take all of the TCP connections. However many it opens and keeps in use, callers at other addresses are still answered.
+14. If the server starts, a name has a byte outside printable ASCII only where I wrote `\DDD` for it.
 
 ## Other rules
 - A name outside every zone, or a class other than IN or ANY, is REFUSED.
@@ -36,7 +37,7 @@
 - An alias that leads out of our zones ends the answer. A loop of aliases gets SERVFAIL, with each alias once.
 - If one of our zones is inside another, the inner one answers for its names, and the outer one's records there are ignored, and aren't a mistake. The names between the two exist.
 - A zone may be named `*`, and its records then answer only for that very name. The outer zone's wildcard of that name still covers the outer one's missing names.
-- A name may have any bytes, and names match in either case. The question is repeated exactly, and names from the files are sent in lower case, unless they point into the question.
+- A name in a query may have any bytes, and names match in either case. The question is repeated exactly, and names from the files are sent in lower case, unless they point into the question.
 - A record with no TTL takes `$TTL`'s, or else the last one stated. A set has the lowest TTL of its records, and a repeated record counts once.
 - A zone file's lines end in LF or CR LF. A carriage return in the middle of a line is a mistake, and `\013` writes one in a string.
 - Only one mistake is reported at a time. If a record is split over several lines, a mistake in its fields is reported at the first.

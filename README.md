@@ -39,12 +39,14 @@ The ID takes 4 bytes and its own length, and never displaces a record. If the re
 They're in the usual format (RFC 1035), as in [the sample](zones/example.test.zone).
 - Each file holds one zone, and its first record is that zone's SOA. Relative names and `@` need an `$ORIGIN` line.
 - The types are A, AAAA, CNAME, MX, NS, PTR, SOA, SRV and TXT, in class IN. The directives are `$ORIGIN` and `$TTL`.
+- Every name is written in printable ASCII, whether it's an owner, in a value or in `$ORIGIN`. Any other byte in one is a mistake, even after a backslash, and the message gives the first as `\DDD`, in decimal. That's also how to put any byte in a name, as in `caf\195\169` for `café`. Comments and TXT strings may have other bytes, and the file may begin with a byte order mark.
 - NS records below the top of a zone delegate that subdomain, and hide the zone's other records there, except as addresses for name servers.
 - A name's records of one type may come to 65,000 bytes, which is 4,062 IPv4 addresses. Each counts as 12 bytes and its value, with any names in full.
 
 ## What's proved
 ### Loading zones
 - Reading a zone file always ends and never panics, whatever is in it. It gives a zone, or a mistake whose line is in the file. The server doesn't listen if it found a mistake, or two files for one zone. Finding the mistakes, and naming the very line, are only tested.
+- A name that's read from a field only has a byte outside printable ASCII if the field has `\DDD` for that byte, or the byte is in the origin that's added to it. That every name is read this way, the origin included, is only tested.
 - Adding a record puts it in its name's one set of that type, which has the lowest of their TTLs, and keeps every other record. Its name and that name's ancestors then exist. It's refused exactly if it's outside the zone, is a second SOA, delegates a wildcard, would put an alias beside another record, or would take its set over 65,000 bytes.
 - Adding a zone loses no name or record, and the names between an outer zone and an inner one exist. But only the closest zone answers for a name, so an outer zone's records are never served if they're inside an inner one.
 
@@ -78,7 +80,7 @@ Telling whether a query asks for the ID, reading the rest of it the same way whe
 The claims' terms are in src/rules.stet, src/wire.stet and src/reply.stet. The proofs that a job ends don't say how long it takes, and none covers running out of memory.
 
 ## What's only tested
-- That a zone file's text gives the records that it says. The tests draw files in several layouts, with either line ending, with a faulty entry whose line has to be named, and with damaged bytes.
+- That a zone file's text gives the records that it says. The tests draw files in several layouts, with either line ending, with a faulty entry whose line has to be named, and with damaged bytes. They also try every byte in each place that a name can be.
 - Telling a well-formed query from a malformed one, reading its EDNS size, and which error an unsupported query gets. The proofs would allow FORMERR for every query, so the tests draw good ones as well as flawed ones.
 - Reading whether a query asks for the ID, that the option doesn't change how the rest of it is read, and that the ID is the text of `--id`. The tests draw lists of options, and compare replies with and without option 3 on both sides of the size limit.
 - That TCP and UDP agree. Each is proved to keep the rules above, and the tests compare their replies on generated zones, with chains and sets on both sides of UDP's limits.

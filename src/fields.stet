@@ -50,6 +50,10 @@ pub fn Fields.name(edit self) -> Name {
   }
 
   text = @word("a name")
+  if text.first_where(byte => byte is not ' '..='~') is some(byte) {
+    fail @mistake("a name has the byte \\{Int(byte).zero_pad(3)}, which isn't printable ASCII")
+  }
+
   if text == "." { return [] }
 
   var labels = Name(), at = 0

@@ -39,7 +39,7 @@ pub fn entries(text: [u8]) -> List<Entry> fails Mistake {
 
     // An editor may show what follows one as another line.
     if bytes.has('\r') {
-      fail Mistake { line, message: "a carriage return isn't at the end of its line" }
+      fail Mistake { line, message: "a carriage return (\\013) isn't at the end of its line" }
     }
 
     if not is_open {
