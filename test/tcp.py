@@ -2,6 +2,7 @@
 """Runs the built server on real TCP connections: the largest messages, and slow or hostile callers."""
 import os
 import select
+import signal
 import socket
 import struct
 import subprocess
@@ -27,9 +28,9 @@ def command(port):
 
 
 @contextmanager
-def running(port=0, options=()):
+def running(port=0, options=(), log=None):
     """Gives a server and its address. Afterward, SIGTERM has to stop it within three seconds."""
-    server = subprocess.Popen([*command(port), *options], stdout=subprocess.PIPE, text=True)
+    server = subprocess.Popen([*command(port), *options], stdout=subprocess.PIPE, stderr=log, text=True)
     try:
         line = server.stdout.readline()
         assert line.startswith("listening on 127.0.0.1:"), line
@@ -287,6 +288,21 @@ def check_restart():
             check_prompt(ask_tcp, address)
 
 
+def check_sighup():
+    with open("tcp.log", "w") as log, running(log=log) as (server, address), connect(address) as caller:
+        with open("tcp.zone", "a") as zone:
+            zone.write("new A 10.0.0.7\n")
+        for _ in range(3):
+            server.send_signal(signal.SIGHUP)
+            time.sleep(0.1)
+        assert server.poll() is None
+        check_prompt(ask_udp, address)
+        check_prompt(ask_on, caller)
+        assert summary(ask_udp(address, query("new.lan")))[1] == NXDOMAIN
+    with open("tcp.log") as log:
+        assert "only read at the start, so restart" in log.read()
+
+
 def check_port_taken():
     with socket.create_server(("127.0.0.1", 0)) as other:
         outcome = subprocess.run(command(other.getsockname()[1]), capture_output=True, timeout=60)
@@ -308,4 +324,5 @@ for message in [b"", query("ns.lan"), query("c0.lan"), query("a." * 32_758 + "b"
         check_flood(address, message)
 check_server_id()
 check_restart()
+check_sighup()
 check_port_taken()
