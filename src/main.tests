@@ -5,8 +5,8 @@ import fake_net
 import sockets
 import tasks
 import server/scenarios {
-  checkpoint, listen_at, run_command, send_sigterm, start, udp_connect_to, udp_listen_at, wait,
-  write_bytes,
+  checkpoint, listen_at, reload_config, run_command, send_sigterm, start, udp_connect_to,
+  udp_listen_at, wait, write_bytes,
 }
 import ./client { framed, unframed }
 import ./samples { address_lines, found, zone_text }
@@ -69,6 +69,12 @@ fn is_closed(caller: Str) -> Bool { write_bytes(caller, [], 10ms).is_closed() }
 
 fn www_query() -> List<u8> { framed(client.query("www.lan", "A")) }
 
+// Whether the next bytes on the connection are the answer to `www_query`.
+fn gets_answer(connection: net.Conn) -> Bool {
+  var bytes = List<u8>()
+  Net.read(connection, edit bytes, 65_537) is :ok(_) and bytes.ends_with([10, 0, 0, 1])
+}
+
 test "the server ignores noise, and goes on to reply to a query" {
   with_server(() => {
     expect send("ann", "noise").is_empty()
@@ -95,6 +101,43 @@ test "the server stops in time whatever connections are open, and can start agai
 
     start([])
     expect send_tcp("ann", www_query()).size == 1
+  })
+}
+
+type Step = sighup | open_connection | send_half_a_query | pause
+type Steps = List<Step> where it.size <= 6
+
+test "whenever SIGHUP comes, it's logged, and every caller is answered as before" (steps: Steps) {
+  with_server(() => {
+    since = checkpoint()
+    var callers = List<(net.Conn, List<u8>)>()  // each with what it has yet to send
+    for step in steps {
+      match step {
+        :sighup => {
+          reload_config([("lan.zone", zone_text("lan", "www A 10.0.0.7"))])
+          wait(10ms)
+        }
+        :open_connection => callers.push((net.connect("127.0.0.1", 8090), www_query()))
+        :send_half_a_query => {
+          connection = net.connect("127.0.0.1", 8090)
+          _ = Net.write(connection, www_query()[..9])
+          callers.push((connection, copy www_query()[9..]))
+        }
+        :pause => wait(500ms)
+      }
+    }
+
+    expect since.exit_codes() == []
+    expect since.log_lines().count(line => line.contains("restart"))
+      == steps.count(step => step is :sighup)
+    for (connection, rest) in callers {
+      _ = Net.write(connection, rest)
+      expect gets_answer(connection)
+    }
+
+    expect send("ann", client.query("www.lan", "A")).ends_with([10, 0, 0, 1])
+    send_sigterm()
+    expect since.exit_codes() == [0]
   })
 }
 
@@ -173,10 +216,7 @@ fn connections_from(address: Str, count: Int) -> List<net.Conn> {
 // Asks on all the connections at once, and returns how many get the answer.
 fn count_answered(connections: [net.Conn]) -> Int {
   for connection in connections { _ = Net.write(connection, www_query()) }
-  connections.count(connection => {
-    var bytes = List<u8>()
-    Net.read(connection, edit bytes, 65_537) is :ok(_) and bytes.ends_with([10, 0, 0, 1])
-  })
+  connections.count(gets_answer)
 }
 
 table Network | greedy: Str          | neighbor: Str {
