@@ -7,7 +7,7 @@ A DNS server over UDP and TCP that answers from zone files, and never asks anoth
     stet build
     tmp/main --listen 127.0.0.1:5300 --zone zones/example.test.zone
 
-Then point any DNS client at that address and port, and look up `www.example.test`. Repeat `--zone` for each file. The files are read once, so restart the server after you edit one. SIGTERM stops it within three seconds.
+Then point any DNS client at that address and port, and look up `www.example.test`. Repeat `--zone` for each file. The files are read once, so restart the server after you edit one. Once it's listening, SIGHUP only logs a line that says so. SIGTERM stops it within three seconds.
 
 It takes UDP and TCP on the same port. With port 0 it picks one that's free for both, and prints it.
 
@@ -86,6 +86,6 @@ The claims' terms are in src/rules.stet, src/wire.stet and src/reply.stet. The p
 - That TCP and UDP agree. Each is proved to keep the rules above, and the tests compare their replies on generated zones, with chains and sets on both sides of UDP's limits.
 - That any other reply is truncated only when it has to be, that repeated names are compressed, and that each type and status has its standard number. The tests read replies with a decoder of their own, which checks the compression of every name.
 - That the optional addresses are added when there's room. All three sections are also compared with a slow model, on generated zones that are nested or side by side, for every type and for DS and ANY.
-- The socket loops, starting and stopping. test/run.py runs the built server with 230,000 records, the largest messages, 16 callers at once, and damaged files of several megabytes.
+- The socket loops, starting, stopping and SIGHUP. test/run.py runs the built server with 230,000 records, the largest messages, 16 callers at once, and damaged files of several megabytes.
 - The limits on TCP callers, and that none can crash the server or hold up UDP. test/tcp.py runs it with 256 connections at once, with silent, trickling and half-closed ones and some that never read, and with floods from 600.
 - That one address can't shut the others out of TCP. test/tcp.py keeps all the connections that one can get in use while another asks. IPv6 callers, and the exact shares, are only tested on a simulated network.

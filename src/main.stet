@@ -129,6 +129,15 @@ fn local_port(socket: net.Conn) -> Int {
   LocalPort.of_conn(socket) else panic("an open TCP socket has a port")
 }
 
+// Other name servers reload on SIGHUP. Since this waits for it, `serving.begin` catches it.
+fn log_hangups() {
+  var seen = 0
+  while Reload.wait(seen) is :again(total) {
+    seen = total
+    Log.line("SIGHUP is ignored: the zone files are only read at the start, so a restart is needed")
+  }
+}
+
 fn main() -> u8 {
   options = cli.read<Options>("nameserver") catch e { return cli.report(e) }
   id = read_id(options.id) catch e { return cli.report(e) }
@@ -139,7 +148,7 @@ fn main() -> u8 {
   Console.line("listening on {options.listen.line_with_port(local_port(sockets.tcp))}")
 
   tasks.cancel_when(
-    () => serve_udp(sockets.udp, catalog, id),
+    () => tasks.cancel_when(() => serve_udp(sockets.udp, catalog, id), log_hangups),
     () => tcp.serve(sockets.tcp, catalog, id),
   )
   if listener.is_stopping() { 0 } else { io.report(1, "nameserver: a socket failed") }

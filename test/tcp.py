@@ -300,7 +300,7 @@ def check_sighup():
         check_prompt(ask_on, caller)
         assert summary(ask_udp(address, query("new.lan")))[1] == NXDOMAIN
     with open("tcp.log") as log:
-        assert "only read at the start, so restart" in log.read()
+        assert "only read at the start, so a restart is needed" in log.read()
 
 
 def check_port_taken():
