@@ -154,6 +154,26 @@ test "wherever a name is, a byte that isn't printable ASCII is only accepted as 
   }
 }
 
+const generic_form = "the `\\#` form of a value (RFC 3597) isn't supported"
+
+test "a value in RFC 3597's form is a mistake" {
+  line = each(`x TXT \# 4 03616263`, `x TXT ( \# 4 03616263 )`, `x CNAME \#`, `x A \# 4 0a000001`)
+  expect complaint(lan_head + line) == "6: {generic_form}"
+}
+
+test "a value may have an escaped # in quotes, in a longer word or after its first word" {
+  (written, strings) = each<(Str, List<Text>)>(
+    (`"\#" 4 03616263`, ["#", "4", "03616263"]),
+    (`a \# b`, ["a", "#", "b"]),
+    (`\#4 b`, ["#4", "b"]),
+    (`\035 4`, ["#", "4"]),
+  )
+  catalog = served(lan_head + `\# TXT ` + written)
+  expect samples.send(catalog, client.query("#.lan", "TXT"))
+    .ends_with(strings.flat_map(string => [u8(string.size)] + string.bytes))
+  expect ask(catalog, "#.lan", "TXT") == found(["#.lan. 60 TXT {strings.join(" ")}"])
+}
+
 const too_large = "the name's records of this type come to over 65000 bytes"
 
 test "a name can have 4,062 addresses, however often they're repeated, but not 4,063" {
