@@ -1,3 +1,4 @@
+import codec
 import ./catalog { Catalog }
 import ./client
 import ./samples { address_lines, ask, catalog_of, found }
@@ -228,21 +229,26 @@ table Sample | type_name: Str | written: Str       | shown: Str {
 type Layout = short | in_full | class_first | commented | split | after_blanks | windows
 type Drafts = List<(Sample, Layout)> where it.size <= 8
 
-fn entry_text(owner: Str, sample: Sample, layout: Layout) -> Text {
-  record = "{sample.type_name} {sample.written}"
+fn entry_text(owner: Str, type_name: Str, value: Str, layout: Layout) -> Text {
+  record = "{type_name} {value}"
   match layout {
     :short => "{owner} {record}\n"
     :in_full => "{owner}.lan. 60 IN {record}\n"
     :class_first => "{owner.upper_ascii()}\tin\t1m\t{record}\n"
     :commented => "; \"(\n{owner} {record};)\n"
-    :split => "{owner} ( ; one\n\n{sample.type_name}\n  {sample.written})\n"
+    :split => "{owner} ( ; one\n\n{type_name}\n  {value})\n"
     :after_blanks => "\n \t\n{owner} {record} \n"
     :windows => "\r\n{owner} {record}\r\n"
   }
 }
 
 fn entries_text(prefix: Str, drafts: Drafts) -> Text {
-  List.filled_by(drafts.size, i => entry_text("{prefix}{i}", drafts[i].0, drafts[i].1)).join("")
+  entries = List.filled_by(drafts.size, i => {
+    (sample, layout) = drafts[i]
+    entry_text("{prefix}{i}", sample.type_name, sample.written, layout)
+  })
+
+  entries.join("")
 }
 
 test "a record is served as it was written, in any layout" (drafts: Drafts) {
@@ -250,6 +256,19 @@ test "a record is served as it was written, in any layout" (drafts: Drafts) {
   for i, (sample, _) in drafts {
     expect ask(catalog, "n{i}.lan", "ANY")
       == found(["n{i}.lan. 60 {sample.type_name} {sample.shown}"])
+  }
+}
+
+test "a value in RFC 3597's form is refused as such, for any type, data and layout" (
+  before: Drafts,
+  content: List<u8>,
+  layout: Layout,
+) {
+  start = samples.zone_text("lan", entries_text("m", before))
+  for type_name in client.type_codes.keys() + ["TYPE16"] {
+    for value in [`\#`, `\# ` + "{content.size} {codec.hex(content)}"] {
+      expect complaint(start + entry_text("x", type_name, value, layout)).ends_with(generic_form)
+    }
   }
 }
 
