@@ -39,6 +39,7 @@ The ID takes 4 bytes and its own length, and never displaces a record. If the re
 They're in the usual format (RFC 1035), as in [the sample](zones/example.test.zone).
 - Each file holds one zone, and its first record is that zone's SOA. Relative names and `@` need an `$ORIGIN` line.
 - The types are A, AAAA, CNAME, MX, NS, PTR, SOA, SRV and TXT, in class IN. The directives are `$ORIGIN` and `$TTL`.
+- RFC 3597's form, as in `x TXT \# 4 03616263`, isn't supported. For every type, a value whose first word is exactly `\#`, without quotes, is a mistake.
 - Every name is written in printable ASCII, whether it's an owner, in a value or in `$ORIGIN`. Any other byte in one is a mistake, even after a backslash, and the message gives the first as `\DDD`, in decimal. That's also how to put any byte in a name, as in `caf\195\169` for `café`. Comments and TXT strings may have other bytes, and the file may begin with a byte order mark.
 - NS records below the top of a zone delegate that subdomain, and hide the zone's other records there, except as addresses for name servers.
 - A name's records of one type may come to 65,000 bytes, which is 4,062 IPv4 addresses. Each counts as 12 bytes and its value, with any names in full.

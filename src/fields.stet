@@ -24,6 +24,11 @@ fn Fields.invalid(self, text: [u8], what: Str) -> Mistake {
 // Returns the next field's text without moving past it.
 pub fn Fields.peek(self) -> [u8]? { @rest.first()?.text }
 
+// Whether the next field is exactly this word, without quotes.
+pub fn Fields.is_at(self, word: Str) -> Bool {
+  @rest.first() is some(token) and not token.is_quoted and token.text == word
+}
+
 // `what` says which field is expected, as in "a name".
 pub fn Fields.word(edit self, what: Str) -> [u8] {
   token = @rest.first() else fail @mistake("{what} is missing")

@@ -80,6 +80,10 @@ fn Context.read_record(edit self, edit input: Fields) -> Record {
     word = input.word("a record type")
   }
 
+  if input.is_at(`\#`) {
+    fail input.mistake("the `\\#` form of a value (RFC 3597) isn't supported")
+  }
+
   kind = Kind.from_name(word.utf8_lossy().lower_ascii())
     else fail input.mistake("`{word.utf8_lossy()}` isn't a supported record type")
   @last_ttl = stated_ttl else @last_ttl
