@@ -5,8 +5,8 @@ import fake_net
 import sockets
 import tasks
 import server/scenarios {
-  checkpoint, listen_at, reload_config, run_command, send_sigterm, start, udp_connect_to,
-  udp_listen_at, wait, write_bytes,
+  checkpoint, listen_at, reload_config, run_command, send_sigterm, start, start_command,
+  udp_connect_to, udp_listen_at, wait, write_bytes,
 }
 import ./client { framed, unframed }
 import ./samples { address_lines, found, zone_text }
@@ -343,6 +343,20 @@ test "the server doesn't start unless all its zones are good" {
       expect outcome.stderr.contains(complaint)
     },
   )
+}
+
+test "the server doesn't start if --listen or --id is given twice" {
+  (options, repeated) = each(
+    ("--listen 127.0.0.1:0 --listen 127.0.0.2:0", "--listen"),
+    ("--listen=127.0.0.1:8090 --id a --listen 127.0.0.1:8090", "--listen"),
+    ("--listen 127.0.0.1:8090 --id a --id a", "--id"),
+    ("--id=a --listen 127.0.0.1:8090 --id=b", "--id"),
+  )
+  scenarios.run(main, autostart: false, files: [("good", zone_text("lan", ""))], () => {
+    server = start_command("{options} --zone good")
+    expect server.wait_for_exit(1s) == 2 and server.stdout() == ""
+    expect server.stderr().lines()[0].contains(repeated)
+  })
 }
 
 fn id_query() -> List<u8> { client.edns_query("ns.lan", "A", 1232, client.option(3)) }
