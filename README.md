@@ -7,7 +7,7 @@ A DNS server over UDP and TCP that answers from zone files, and never asks anoth
     stet build
     tmp/main --listen 127.0.0.1:5300 --zone zones/example.test.zone
 
-Then point any DNS client at that address and port, and look up `www.example.test`. Repeat `--zone` for each file. The files are read once, so restart the server after you edit one. Once it's listening, SIGHUP only logs a line that says so. SIGTERM stops it within three seconds.
+Then point any DNS client at that address and port, and look up `www.example.test`. Repeat `--zone` for each file. Giving `--listen` or `--id` twice is a bad option. The files are read once, so restart the server after you edit one. Once it's listening, SIGHUP only logs a line that says so. SIGTERM stops it within three seconds.
 
 It takes UDP and TCP on the same port. With port 0 it picks one that's free for both, and prints it.
 

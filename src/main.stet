@@ -139,7 +139,7 @@ fn log_hangups() {
 }
 
 fn main() -> u8 {
-  options = cli.read<Options>("nameserver") catch e { return cli.report(e) }
+  options = cli.read<Options>("nameserver", reject_repeats: true) catch e { return cli.report(e) }
   id = read_id(options.id) catch e { return cli.report(e) }
   catalog = load_zones(options.zone) catch e { return io.report(2, "nameserver: {e.reason}") }
 
