@@ -1,7 +1,7 @@
 # Notes
 
 ## Open questions
-- **What if the server's ID doesn't fit in the reply?** Then it's left out, and the reply is just what the query gets without asking. Sending it anyway would break rule 3, and making room or marking the reply truncated would break rule 12. So a reply that's within 4 bytes and the ID's length of its limit has no ID, even over TCP. To get one, give a larger size or ask something shorter.
+None.
 
 ## Rules that must always hold
 1. A name that exists is never reported as nonexistent, whatever type I ask for. It exists if it has records, or if a name below it does.
@@ -24,7 +24,7 @@
 - A zone transfer, a query for MAILA or MAILB, or any operation but a query, gets NOTIMP. A malformed query gets FORMERR, and a version of EDNS above 0 gets BADVERS.
 - EDNS options other than 3 are ignored, but any that's cut short makes the query malformed. Even an error has an OPT record, if one could be found in the query.
 - A query asks for the ID by having option 3 anywhere among its options, with any data and any number of times. An OPT record that's misplaced, repeated or cut short asks for nothing.
-- The ID comes as the reply's one option, with code 3, in any reply but FORMERR and BADVERS that has room for it.
+- The ID comes as the reply's one option, with code 3, in any reply but FORMERR and BADVERS that has room for it. If it doesn't fit, it's left out, even over TCP.
 - A datagram over 4096 bytes gets no reply. Nor does a response, or a message that's shorter than a header.
 - Over TCP, a query's EDNS size doesn't limit its reply, though it still gets an OPT record, which gives our UDP size.
 - A connection's replies come in the order of its queries. An error, or a message that gets no reply, leaves it open. A caller that closes its sending side still gets replies to all its whole queries.
@@ -35,10 +35,10 @@
 - ANY gets all of a name's sets. A query for ANY or CNAME gets an alias without following it.
 - An alias to a missing name gets NXDOMAIN, which is about its target (RFC 6604). If the alias doesn't fit in the reply, the code is NOERROR.
 - An alias that leads out of our zones ends the answer. A loop of aliases gets SERVFAIL, with each alias once.
-- If one of our zones is inside another, the inner one answers for its names, and the outer one's records there are ignored, and aren't a mistake. The names between the two exist.
+- If one of our zones is inside another, the inner one answers for its names, and the outer one's records there are never served, though they're still checked for mistakes. The names between the two exist.
 - A zone may be named `*`, and its records then answer only for that very name. The outer zone's wildcard of that name still covers the outer one's missing names.
 - A name in a query may have any bytes, and names match in either case. The question is repeated exactly, and names from the files are sent in lower case, unless they point into the question.
-- A record with no TTL takes `$TTL`'s, or else the last one stated. A set has the lowest TTL of its records, and a repeated record counts once.
+- A record with no TTL takes `$TTL`'s, or else the last one stated. A set has the lowest TTL of its records, and a repeated record counts once, except that the same SOA written twice is a second SOA.
 - A zone file's lines end in LF or CR LF. A carriage return in the middle of a line is a mistake, and `\013` writes one in a string.
 - Only one mistake is reported at a time. If a record is split over several lines, a mistake in its fields is reported at the first.
 - The server won't start with a record outside its zone, a second SOA, a CNAME beside another record, NS records on a wildcard, or two files for one zone.
