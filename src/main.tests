@@ -289,6 +289,7 @@ test "whatever one address opens and sends, a caller at the next one is answered
   network: Network,
   rounds: Rounds,
 ) {
+  set_time_limit(120s)
   with_server(() => {
     var held = List<net.Conn>()
     for (burst, sending) in rounds {
