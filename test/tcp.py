@@ -42,6 +42,17 @@ def running(port=0, options=(), log=None):
         server.kill()
 
 
+@contextmanager
+def one_core():
+    """Keeps this script, and any server that it starts, on the same core."""
+    cores = os.sched_getaffinity(0)
+    os.sched_setaffinity(0, {min(cores)})
+    try:
+        yield
+    finally:
+        os.sched_setaffinity(0, cores)
+
+
 def query(name, type_code=A, id=7, questions=1):
     labels = b"".join(bytes([len(label)]) + label.encode() for label in name.split("."))
     question = labels + struct.pack(">BHH", 0, type_code, 1)
@@ -316,6 +327,9 @@ with running() as (server, address):
     check_many_at_once(address)
     check_replacing(address)
     check_slow_callers(server, address)
+for _ in range(3):  # A fresh server that shares its core falls behind the caller.
+    with one_core(), running() as (_, address):
+        check_replacing(address)
 for message in [query("ns.lan"), b""]:
     with running() as (_, address):
         check_crowding(address, message)
