@@ -20,6 +20,9 @@ const options: listener.Options = listener.Options {
   write_timeout: patience,
   shutdown_timeout: 1s,
   http: true,  // A query's length and id can be any bytes, even those that begin HTTP or TLS.
+
+  // A connection that waits in line isn't read, so it keeps its seat after its caller closes it.
+  queues_new_callers: false,
 }
 
 // Returns once the socket has closed, or the server has been told to stop.
