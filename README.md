@@ -89,4 +89,4 @@ The claims' terms are in src/rules.stet, src/wire.stet and src/reply.stet. The p
 - That the optional addresses are added when there's room. All three sections are also compared with a slow model, on generated zones that are nested or side by side, for every type and for DS and ANY.
 - The socket loops, starting, stopping and SIGHUP. test/run.py runs the built server with 230,000 records, the largest messages, 16 callers at once, and damaged files of several megabytes.
 - The limits on TCP callers, and that none can crash the server or hold up UDP. test/tcp.py runs it with 256 connections at once, with silent, trickling and half-closed ones and some that never read, and with floods from 600.
-- That one address can't shut the others out of TCP. test/tcp.py keeps all the connections that one can get in use while another asks. IPv6 callers, and the exact shares, are only tested on a simulated network.
+- That one address can't shut the others out of TCP. test/tcp.py keeps all the connections that one can get in use while another asks, and has a caller replace its 256 as fast as it can. IPv6 callers, and the exact shares, are only tested on a simulated network.
