@@ -18,6 +18,8 @@ pub const type_codes: Map<Text, u16> = Map.of_pairs([
   ("ANY", 255),
 ])
 
+const opt_start: [u8] = [0, 0, 41]  // the root's name, and the type OPT
+
 // The id is always 0x1234. `counts` has the number of entries in each of the four sections.
 pub fn message(flags: u16, counts: [u16], body: [u8]) -> List<u8> {
   var bytes: List<u8> = [0x12, 0x34]
@@ -44,20 +46,24 @@ pub fn query(name: Str, type_name: Str) -> List<u8> {
   message(0, [1, 0, 0, 0], question(name, type_name))
 }
 
-pub fn opt(size: u16, version: u8 = 0, flags: u8 = 0) -> List<u8> {
-  concat([[0, 0, 41], size.be_bytes(), [0, version, flags, 0, 0, 0]])
-}
-
 pub fn option(code: u16, content: [u8] = []) -> List<u8> {
   concat([code.be_bytes(), u16(content.size).be_bytes(), content])
 }
 
-pub fn opt_holding(options: [u8], size: u16 = 1232, version: u8 = 0) -> List<u8> {
-  concat([opt(size, version)[..9], u16(options.size).be_bytes(), options])
+// An OPT record (RFC 6891, section 6.1.2). Its length counts `missing` bytes that aren't there.
+pub fn opt(
+  options: [u8] = [],
+  size: u16 = 1232,
+  version: u8 = 0,
+  flags: u16 = 0,
+  missing: Int = 0,
+) -> List<u8> {
+  length = u16(options.size + missing)
+  concat([opt_start, size.be_bytes(), [0, version], flags.be_bytes(), length.be_bytes(), options])
 }
 
 pub fn edns_query(name: Str, type_name: Str, size: u16, options: [u8] = []) -> List<u8> {
-  message(0, [1, 0, 0, 1], question(name, type_name) + opt_holding(options, size))
+  message(0, [1, 0, 0, 1], question(name, type_name) + opt(options, size))
 }
 
 // Over TCP, each message follows its length.
@@ -116,9 +122,11 @@ pub fn decode(bytes: [u8]) -> Response {
   }
 
   for _ in 0..counts[3] {
-    if input.rest.starts_with([0, 0, 41]) {
+    if input.rest.starts_with(opt_start) {
       expect high_code is none
-      high_code = input.bytes(9)[5]
+      _start_and_size = input.bytes(opt_start.size + 2)
+      high_code = input.u8()
+      _version_and_flags = input.bytes(3)
       response.server_id = read_server_id(input.bytes(input.be16()))
     } else {
       response.additional.push(read_record(bytes, edit input, edit seen))
@@ -132,6 +140,14 @@ pub fn decode(bytes: [u8]) -> Response {
   if flags & 0x200 != 0 { response.status += " tc" }
   if high_code is not none { response.status += " edns" }
   response
+}
+
+// A reply in brief, with its size in bytes and its number of answers.
+pub data Outline { size: Int, status: Text, answers: Int = 0, server_id: Text? = none }
+
+pub fn outline(bytes: [u8]) -> Outline {
+  Response { status, answers, server_id, .. } = decode(bytes)
+  Outline { size: bytes.size, status, answers: answers.size, server_id }
 }
 
 // Fails the test if there's any option but one NSID (RFC 5001).

@@ -1,4 +1,4 @@
-import ./client { message, opt_holding, option, question }
+import ./client { message, opt, option, question }
 
 // Each of these records follows the question, in the additional section.
 fn asks_for_id(records: [List<u8>]) -> Bool {
@@ -12,20 +12,19 @@ type Options = List<(Small, Small, List<Small>)> where it.size <= 4
 
 test "a query asks for the ID just if one of its options has code 3" (options: Options) {
   bytes = options.flat_map(((high, low, content)) => option(u16(high) * 256 + low, content))
-  expect asks_for_id([opt_holding(bytes)])
-    == options.any(((high, low, _)) => high == 0 and low == 3)
+  expect asks_for_id([opt(bytes)]) == options.any(((high, low, _)) => high == 0 and low == 3)
 }
 
 test "only an OPT record can ask for the ID, wherever it is among the additional records" {
   lookalike: List<u8> = [0, 0, 16, 0, 1, 0, 0, 0, 0, 0, 4] + option(3)
-  expect not asks_for_id([lookalike, opt_holding([]), lookalike])
-  expect asks_for_id([lookalike, opt_holding(option(3)), lookalike])
+  expect not asks_for_id([lookalike, opt(), lookalike])
+  expect asks_for_id([lookalike, opt(option(3)), lookalike])
 }
 
 test "an OPT record that's misplaced, repeated or cut short asks for nothing" {
-  asking = opt_holding(option(3))
+  asking = opt(option(3))
   expect not asks_for_id([[1, 'x'] + asking])
   expect not asks_for_id([asking, asking])
-  expect not asks_for_id([opt_holding(option(3) + [0])])
-  expect not asks_for_id([opt_holding(option(3, "abcd")[..6])])
+  expect not asks_for_id([opt(option(3) + [0])])
+  expect not asks_for_id([opt(option(3, "abcd")[..6])])
 }

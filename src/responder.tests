@@ -1,4 +1,4 @@
-import ./client { message, opt, question }
+import ./client { message, opt, option, question }
 import ./samples { ask, lan, send }
 
 // Fails the test unless both transports give the same reply.
@@ -66,34 +66,34 @@ test "only the Internet class is served" {
 
 test "an OPT record is answered with our own size, and none of the caller's options" {
   asked = question("example.org", "A")
-  with_cookie = opt(1232, flags: 0xff)[..9] + [0, 12, 0, 10, 0, 8, 1, 2, 3, 4, 5, 6, 7, 8]
+  with_cookie = opt(option(10, [1, 2, 3, 4, 5, 6, 7, 8]), flags: 0xff00)
   expect reply_for(message(0, [1, 0, 0, 1], asked + with_cookie))
-    == message(0x8005, [1, 0, 0, 1], asked + opt(4096, flags: 0x80))
+    == message(0x8005, [1, 0, 0, 1], asked + opt(size: 4096, flags: 0x8000))
 }
 
 test "a later version of EDNS is refused" {
-  asked = message(0, [1, 0, 0, 1], question("lan", "SOA") + opt(512, version: 1))
+  asked = message(0, [1, 0, 0, 1], question("lan", "SOA") + opt(size: 512, version: 1))
   expect client.decode(send(lan(""), asked)) == client.Response { status: "BADVERS edns" }
 }
 
 test "a caller with EDNS gets an OPT record with its format error" {
   asked = question("lan", "SOA")
   datagram = each(
-    message(0, [1, 0, 0, 2], asked + opt(512) + opt(512)),
-    message(0, [1, 0, 0, 1], asked + [1, 'x'] + opt(512)),
-    message(0, [1, 1, 0, 0], asked + opt(512)),
-    message(0, [0, 0, 0, 1], opt(512)),
-    message(0, [2, 0, 0, 1], asked + asked + opt(512)),
-    message(0, [1, 0, 0, 1], question("a.".repeat(128), "A") + opt(512)),
-    message(0, [1, 0, 0, 1], asked + opt(512)[..9] + [0, 4]),
+    message(0, [1, 0, 0, 2], asked + opt(size: 512) + opt(size: 512)),
+    message(0, [1, 0, 0, 1], asked + [1, 'x'] + opt(size: 512)),
+    message(0, [1, 1, 0, 0], asked + opt(size: 512)),
+    message(0, [0, 0, 0, 1], opt(size: 512)),
+    message(0, [2, 0, 0, 1], asked + asked + opt(size: 512)),
+    message(0, [1, 0, 0, 1], question("a.".repeat(128), "A") + opt(size: 512)),
+    message(0, [1, 0, 0, 1], asked + opt(size: 512, missing: 4)),
   )
-  expect reply_for(datagram) == message(0x8001, [0, 0, 0, 1], opt(4096))
+  expect reply_for(datagram) == message(0x8001, [0, 0, 0, 1], opt(size: 4096))
 }
 
 test "an option that runs past the end of its OPT record is a format error" {
-  cut_cookie = opt(512)[..9] + [0, 5, 0, 10, 0, 8, 1]
+  cut_cookie = opt(option(10, [1, 2, 3, 4, 5, 6, 7, 8])[..5], size: 512)
   expect reply_for(message(0, [1, 0, 0, 1], question("lan", "SOA") + cut_cookie))
-    == message(0x8001, [0, 0, 0, 1], opt(4096))
+    == message(0x8001, [0, 0, 0, 1], opt(size: 4096))
 }
 
 test "a reply can fill the size that the caller gives, from 512 to 4096, but not exceed it" {
@@ -129,7 +129,7 @@ test "the caller's size is read from its OPT record, whatever records are around
 ) {
   records = concat([
     before.flat_map(record => record.bytes()),
-    if size is some(stated) { opt(stated) } else { List<u8>() },
+    if size is some(stated) { opt(size: stated) } else { List<u8>() },
     after.flat_map(record => record.bytes()),
   ])
   count = before.size + after.size + (if size is none { 0 } else { 1 })
@@ -158,18 +158,14 @@ fn QuestionForm.bytes(self) -> List<u8> {
   }
 }
 
-fn opt_with(options: Options, flaw: Flaw?, version: u8) -> List<u8> {
-  var value = options.flat_map(((code, content)) => concat([
-    code.be_bytes(),
-    u16(content.size).be_bytes(),
-    content,
-  ]))
-  if flaw is some(:short_option) {
-    if value.pop() is none { value.push(0) }
+// If `is_short`, the last option lacks its last byte, or is only one byte if there were none.
+fn option_bytes(options: Options, is_short: Bool) -> List<u8> {
+  var bytes = options.flat_map(((code, content)) => option(code, content))
+  if is_short {
+    if bytes.pop() is none { bytes.push(0) }
   }
 
-  length = value.size + (if flaw is some(:short_record) { 1 } else { 0 })
-  concat([opt(512, version)[..9], u16(length).be_bytes(), value])
+  bytes
 }
 
 test "a query with EDNS is answered just if it's well formed, and always gets an OPT record" (
@@ -182,9 +178,11 @@ test "a query with EDNS is answered just if it's well formed, and always gets an
   questions = forms else [:plain]
   version: u8 = if is_later_version { 1 } else { 0 }
   var body = questions.flat_map(form => form.bytes()), count = others.size + 1
-  body += others.flat_map(record => record.bytes()) + opt_with(options, flaw, version)
+  body += others.flat_map(record => record.bytes())
+  missing = if flaw is some(:short_record) { 1 } else { 0 }
+  body += opt(option_bytes(options, flaw is some(:short_option)), 512, version, missing: missing)
   if flaw is some(:extra_byte) { body.push(0) }
-  if flaw is some(:second_opt) { body += opt(512, version) }
+  if flaw is some(:second_opt) { body += opt(size: 512, version: version) }
   if flaw is some(:second_opt | :missing_record) { count += 1 }
 
   bytes = send(lan(""), message(0, [u16(questions.size), 0, 0, u16(count)], body))

@@ -1,6 +1,6 @@
 // Replies to callers who ask for the server's ID, and how they compare with the others.
 import ./catalog { Catalog }
-import ./client { Response, edns_query, message, opt_holding, option, question }
+import ./client { Outline, Response, edns_query, message, opt, option, outline, question }
 import ./reply { ServerId, Transport }
 import ./samples { address_lines, lan, send }
 
@@ -19,12 +19,6 @@ fn asking(name: Str, type_name: Str, size: u16 = 1232) -> List<u8> {
   edns_query(name, type_name, size, option(3))
 }
 
-// The reply's size, its status and its ID.
-fn outline(bytes: [u8]) -> (Int, Text, Text?) {
-  response = client.decode(bytes)
-  (bytes.size, response.status, response.server_id)
-}
-
 test "a caller who asks gets the ID after its answer, over either transport" {
   bytes = send(sample(), asking("ns.lan", "A"), each(:udp, :tcp), east)
   expect bytes.size == 62 and bytes.ends_with(concat([[0, 11, 0, 3, 0, 7], "ns-east"]))
@@ -33,9 +27,11 @@ test "a caller who asks gets the ID after its answer, over either transport" {
 
 test "there's no ID unless the caller asks and the server has one" {
   expect outline(send(sample(), edns_query("ns.lan", "A", 1232), id: east))
-    == (51, "NOERROR aa edns", none)
-  expect outline(send(sample(), client.query("ns.lan", "A"), id: east)) == (40, "NOERROR aa", none)
-  expect outline(send(sample(), asking("ns.lan", "A"))) == (51, "NOERROR aa edns", none)
+    == Outline { size: 51, status: "NOERROR aa edns", answers: 1 }
+  expect outline(send(sample(), client.query("ns.lan", "A"), id: east))
+    == Outline { size: 40, status: "NOERROR aa", answers: 1 }
+  expect outline(send(sample(), asking("ns.lan", "A")))
+    == Outline { size: 51, status: "NOERROR aa edns", answers: 1 }
 }
 
 test "asking twice, with data or among other options, is the same as asking once" {
@@ -46,44 +42,45 @@ test "asking twice, with data or among other options, is the same as asking once
 
 test "another option's data doesn't ask for the ID" {
   asked = edns_query("ns.lan", "A", 1232, option(10, [0, 3, 0, 0, 0, 3, 0, 0]))
-  expect outline(send(sample(), asked, id: east)) == (51, "NOERROR aa edns", none)
+  expect outline(send(sample(), asked, id: east))
+    == Outline { size: 51, status: "NOERROR aa edns", answers: 1 }
 }
 
 test "negative answers, referrals and errors have the ID" {
-  (name, type_name, size, status) = each(
-    ("nope.lan", "A", 93, "NXDOMAIN aa edns"),
-    ("ns.lan", "MX", 88, "NOERROR aa edns"),
-    ("x.lab.lan", "A", 81, "NOERROR edns"),
-    ("loop.lan", "A", 62, "SERVFAIL aa edns"),
-    ("example.org", "A", 51, "REFUSED edns"),
-    ("lan", "AXFR", 43, "NOTIMP edns"),
+  (name, type_name, size, status, answers) = each(
+    ("nope.lan", "A", 93, "NXDOMAIN aa edns", 0),
+    ("ns.lan", "MX", 88, "NOERROR aa edns", 0),
+    ("x.lab.lan", "A", 81, "NOERROR edns", 0),
+    ("loop.lan", "A", 62, "SERVFAIL aa edns", 1),
+    ("example.org", "A", 51, "REFUSED edns", 0),
+    ("lan", "AXFR", 43, "NOTIMP edns", 0),
   )
   expect outline(send(sample(), asking(name, type_name), each(:udp, :tcp), east))
-    == (size, status, "ns-east")
+    == Outline { size, status, answers, server_id: "ns-east" }
 }
 
 test "another operation gets the ID with its NOTIMP, even if it has no question" {
-  asked = message(0x1000, [0, 0, 0, 1], opt_holding(option(3)))
-  expect outline(send(sample(), asked, id: east)) == (34, "NOTIMP edns", "ns-east")
+  asked = message(0x1000, [0, 0, 0, 1], opt(option(3)))
+  expect outline(send(sample(), asked, id: east))
+    == Outline { size: 34, status: "NOTIMP edns", server_id: "ns-east" }
 }
 
 test "a truncated reply has the ID, and so does the whole one over TCP" {
   asked = asking("pool.lan", "A")
-  expect outline(send(sample(), asked, :udp, east)) == (48, "NOERROR aa tc edns", "ns-east")
-
-  whole = send(sample(), asked, :tcp, east)
-  expect outline(whole) == (1328, "NOERROR aa edns", "ns-east")
-  expect client.decode(whole).answers.size == 80
+  expect outline(send(sample(), asked, :udp, east))
+    == Outline { size: 48, status: "NOERROR aa tc edns", server_id: "ns-east" }
+  expect outline(send(sample(), asked, :tcp, east))
+    == Outline { size: 1328, status: "NOERROR aa edns", answers: 80, server_id: "ns-east" }
 }
 
 test "a query that isn't understood gets no ID" {
-  (opt, size, status) = each(
-    (opt_holding(option(3), version: 1), 35, "BADVERS edns"),
-    (opt_holding(option(3, "abcd")[..6]), 23, "FORMERR edns"),
-    (opt_holding(option(3)) + [0], 23, "FORMERR edns"),
+  (record, size, status) = each(
+    (opt(option(3), version: 1), 35, "BADVERS edns"),
+    (opt(option(3, "abcd")[..6]), 23, "FORMERR edns"),
+    (opt(option(3)) + [0], 23, "FORMERR edns"),
   )
-  asked = message(0, [1, 0, 0, 1], question("ns.lan", "A") + opt)
-  expect outline(send(sample(), asked, each(:udp, :tcp), east)) == (size, status, none)
+  asked = message(0, [1, 0, 0, 1], question("ns.lan", "A") + record)
+  expect outline(send(sample(), asked, each(:udp, :tcp), east)) == Outline { size, status }
 }
 
 test "the ID can fill a reply to its limit, and is left out if it needs one more byte" {
@@ -99,8 +96,13 @@ test "the ID can fill a reply to its limit, and is left out if it needs one more
   filling = `"" `.repeat(limit - 34 - count * 16 - 12 - (4 + 100))
   catalog = lan(address_lines("x", count) + "x TXT {filling}")
   asked = asking("x.lan", "ANY", u16(stated))
-  expect outline(send(catalog, asked, transport, letters(100)))
-    == (limit, "NOERROR aa edns", "x".repeat(100))
+  expect outline(send(catalog, asked, transport, letters(100))) == Outline {
+    size: limit,
+    status: "NOERROR aa edns",
+    answers: count + 1,
+    server_id: "x".repeat(100),
+  }
+
   expect send(catalog, asked, transport, letters(101)) == send(catalog, asked, transport)
 }
 
@@ -108,7 +110,7 @@ test "the largest set is whole over TCP, even if that leaves no room for the ID"
   name = "{"a".repeat(63)}.".repeat(3) + "b".repeat(57) + ".lan"
   catalog = lan("* TXT " + `"" `.repeat(65_000 - 12))
   expect outline(send(catalog, asking(name, "TXT"), :tcp, letters(255)))
-    == (65_282, "NOERROR aa edns", none)
+    == Outline { size: 65_282, status: "NOERROR aa edns", answers: 1 }
 }
 
 type Count = Int where 1 <= it <= 40

@@ -1,6 +1,6 @@
 // Replies over TCP, up to their full size, and how they compare with those over UDP.
 import ./catalog { Catalog }
-import ./client { Response }
+import ./client { Outline, Response, outline }
 import ./samples { address_lines, ask, found, lan, send }
 
 fn zone_with(records: Str) -> Catalog { lan("@ NS ns\nns A 10.0.0.1\n{records}") }
@@ -11,30 +11,24 @@ fn alias_lines(prefix: Str, count: Int, end: Str) -> Text {
     + "{prefix}{count} CNAME {end}\n"
 }
 
-// The reply's size, its status and its number of answers.
-fn outline(bytes: [u8]) -> (Int, Text, Int) {
-  response = client.decode(bytes)
-  (bytes.size, response.status, response.answers.size)
-}
-
 test "a set that's truncated over UDP is whole over TCP, whatever size the query gives" {
   catalog = zone_with(address_lines("pool", 80))
   plain = client.query("pool.lan", "A")
-  expect outline(send(catalog, plain, :udp)) == (26, "NOERROR aa tc", 0)
-  expect outline(send(catalog, plain, :tcp)) == (1306, "NOERROR aa", 80)
+  expect outline(send(catalog, plain, :udp)) == Outline { size: 26, status: "NOERROR aa tc" }
+  expect outline(send(catalog, plain, :tcp))
+    == Outline { size: 1306, status: "NOERROR aa", answers: 80 }
   expect outline(send(catalog, client.edns_query("pool.lan", "A", 512), :tcp))
-    == (1317, "NOERROR aa edns", 80)
+    == Outline { size: 1317, status: "NOERROR aa edns", answers: 80 }
 }
 
 test "the largest set fits by itself or after one alias, and is left out whole after 40" {
   catalog = zone_with(address_lines("big", 4062) + "big A 10.1.0.0\n" + alias_lines("b", 40, "big"))
   for (name, expected) in [
-    ("big.lan", (65_017, "NOERROR aa", 4062)),
-    ("b40.lan", (65_035, "NOERROR aa", 4063)),
-    ("b1.lan", (736, "NOERROR aa tc", 40)),
+    ("big.lan", Outline { size: 65_017, status: "NOERROR aa", answers: 4062 }),
+    ("b40.lan", Outline { size: 65_035, status: "NOERROR aa", answers: 4063 }),
+    ("b1.lan", Outline { size: 736, status: "NOERROR aa tc", answers: 40 }),
   ] {
-    (size, status, count) = outline(send(catalog, client.query(name, "A"), :tcp))
-    expect (size, status[..], count) == expected
+    expect outline(send(catalog, client.query(name, "A"), :tcp)) == expected
   }
 }
 
@@ -42,14 +36,14 @@ test "the largest set fits with the longest question and an OPT record" {
   name = "{"a".repeat(63)}.".repeat(3) + "b".repeat(57) + ".lan"
   catalog = zone_with("* TXT " + `"" `.repeat(65_000 - 12))
   expect outline(send(catalog, client.edns_query(name, "TXT", 512), :tcp))
-    == (65_282, "NOERROR aa edns", 1)
+    == Outline { size: 65_282, status: "NOERROR aa edns", answers: 1 }
 }
 
 test "a reply can have 65,535 bytes, and a set that needs one more is left out" {
   asked = each(client.query("x.lan", "ANY"), client.edns_query("x.lan", "ANY", 512))
   filling = address_lines("x", 100) + "x TXT " + `"" `.repeat(65_535 - asked.size - 1600 - 12)
-  (size, status, count) = outline(send(zone_with(filling), asked, :tcp))
-  expect size == 65_535 and not status.contains("tc") and count == 101
+  full = outline(send(zone_with(filling), asked, :tcp))
+  expect full.size == 65_535 and not full.status.contains("tc") and full.answers == 101
 
   over = client.decode(send(zone_with(filling + `""`), asked, :tcp))
   expect over.status.contains("tc") and over.answers.size == 100
@@ -65,7 +59,7 @@ test "a chain of 1,000 aliases is followed to its end, and a loop of them is sho
 
 test "a chain that's too long even for TCP fills the reply, and is truncated" {
   catalog = zone_with(alias_lines("c", 6000, "gone"))
-  (size, status, _) = outline(send(catalog, client.query("c1.lan", "A"), :tcp))
+  Outline { size, status, .. } = outline(send(catalog, client.query("c1.lan", "A"), :tcp))
   expect status == "NOERROR aa tc" and size > 65_535 - 26  // An alias takes 26 bytes at most.
 }
 
