@@ -1,5 +1,7 @@
 import ./client { Response }
-import ./samples { ask, catalog_of, found, lan, no_data, no_such_name }
+import ./samples {
+  address_lines, alias_lines, ask, catalog_of, found, lan, no_data, no_such_name, zone_text,
+}
 
 test "each kind of record reaches the caller as it was written" {
   (type_name, value) = each(
@@ -31,7 +33,7 @@ test "a name that exists without the type is not reported as nonexistent" {
 }
 
 test "the closest zone answers, and a name outside them all is refused" {
-  catalog = catalog_of([("lan", "x.lab A 10.0.0.1"), ("lab.lan", "x A 10.0.0.2")])
+  catalog = catalog_of([zone_text("lan", "x.lab A 10.0.0.1"), zone_text("lab.lan", "x A 10.0.0.2")])
   expect ask(catalog, "x.lab.lan", "A") == found(["x.lab.lan. 60 A 10.0.0.2"])
   expect ask(catalog, each("example.org", "wlan", "lan.org", "."), "A")
     == Response { status: "REFUSED" }
@@ -60,8 +62,10 @@ test "a star is a wildcard only as a whole first label" {
 }
 
 test "aliases are followed, through wildcards and into other zones" {
-  catalog =
-    catalog_of([("lan", "www CNAME x.any\n*.any CNAME host.lab."), ("lab", "host A 10.0.0.1")])
+  catalog = catalog_of([
+    zone_text("lan", "www CNAME x.any\n*.any CNAME host.lab."),
+    zone_text("lab", "host A 10.0.0.1"),
+  ])
   expect ask(catalog, "www.lan", "A") == found([
     "www.lan. 60 CNAME x.any.lan.",
     "x.any.lan. 60 CNAME host.lab.",
@@ -76,7 +80,10 @@ test "an alias isn't followed if it's what was asked for, or leads out of our zo
 }
 
 test "a negative answer after an alias is about its target, and has the SOA of the target's zone" {
-  catalog = catalog_of([("lab", "a CNAME host.lan.\nb CNAME gone.lan."), ("lan", "host TXT hi")])
+  catalog = catalog_of([
+    zone_text("lab", "a CNAME host.lan.\nb CNAME gone.lan."),
+    zone_text("lan", "host TXT hi"),
+  ])
   expect ask(catalog, "a.lab", "A")
     == Response { ..no_data(), answers: ["a.lab. 60 CNAME host.lan."] }
   expect ask(catalog, "b.lab", "A")
@@ -97,11 +104,10 @@ test "a loop of aliases is a server failure, which shows each once" {
 }
 
 test "a long chain of aliases is followed to its end, or else truncated" {
-  chain = List.filled_by(400, i => "n{i} CNAME n{i + 1}\n").join("")
-  catalog = lan(chain + "n400 A 10.0.0.1")
-  short = client.decode(samples.send(catalog, client.edns_query("n200.lan", "A", 4096)))
-  expect short.status == "NOERROR aa edns" and short.answers.last() == "n400.lan. 60 A 10.0.0.1"
-  long = client.decode(samples.send(catalog, client.edns_query("n0.lan", "A", 4096)))
+  catalog = lan(alias_lines("n", 400, "n401") + "n401 A 10.0.0.1")
+  short = client.decode(samples.send(catalog, client.edns_query("n201.lan", "A", 4096)))
+  expect short.status == "NOERROR aa edns" and short.answers.last() == "n401.lan. 60 A 10.0.0.1"
+  long = client.decode(samples.send(catalog, client.edns_query("n1.lan", "A", 4096)))
   expect long.status == "NOERROR aa tc edns"
 }
 
@@ -140,25 +146,24 @@ test "an alias into a delegated subdomain comes with the referral" {
 }
 
 test "a referral is truncated if the addresses that it needs don't fit" {
-  glue = List.filled_by(31, i => "ns.lab A 10.0.1.{i}\n").join("")
-  expect ask(lan(glue + "lab NS ns.lab"), "lab.lan", "A")
+  expect ask(lan(address_lines("ns.lab", 31) + "lab NS ns.lab"), "lab.lan", "A")
     == Response { status: "NOERROR tc", authority: ["lab.lan. 60 NS ns.lab.lan."] }
 }
 
 test "the names that lead down to an inner zone exist, whichever zone was loaded first" {
-  var zones = [("lan", "* A 10.0.0.9"), ("lab.east.lan", "")]
+  var zones = [zone_text("lan", "* A 10.0.0.9"), zone_text("lab.east.lan", "")]
   if each(false, true) { zones.reverse() }
   expect ask(catalog_of(zones), "east.lan", "A") == no_data()
 }
 
 test "a delegated subdomain that we serve too is answered from its own zone" {
-  catalog = catalog_of([("lan", delegating), ("lab.lan", "www A 10.0.1.2")])
+  catalog = catalog_of([zone_text("lan", delegating), zone_text("lab.lan", "www A 10.0.1.2")])
   expect ask(catalog, "www.lan", "A")
     == found(["www.lan. 60 CNAME www.lab.lan.", "www.lab.lan. 60 A 10.0.1.2"])
 }
 
 test "the parent says that a subdomain has no DS records" {
-  catalog = catalog_of([("lan", delegating), ("own.lan", "")])
+  catalog = catalog_of([zone_text("lan", delegating), zone_text("own.lan", "")])
   expect ask(catalog, each("lab.lan", "own.lan", "lan"), "DS") == no_data()
   expect ask(catalog, "deep.lab.lan", "DS") == lab_referral()
 }
@@ -183,7 +188,7 @@ test "a name server's address is given out even if it's a mail host too" {
 }
 
 test "optional addresses that don't fit are left out whole, and the reply isn't truncated" {
-  many = List.filled_by(31, i => "big A 10.0.1.{i}\n").join("")
+  many = address_lines("big", 31)
   catalog = lan(many + "small A 10.0.0.1\n@ MX 1 big\n MX 2 small\nlab NS big\n NS small")
   (name, status) = each(("lan", "NOERROR aa"), ("lab.lan", "NOERROR"))
   response = ask(catalog, name, "MX")
@@ -191,6 +196,6 @@ test "optional addresses that don't fit are left out whole, and the reply isn't 
 }
 
 test "a DS query doesn't follow a parent's alias that an inner zone hides" {
-  catalog = catalog_of([("lan", "own CNAME gone"), ("own.lan", "")])
+  catalog = catalog_of([zone_text("lan", "own CNAME gone"), zone_text("own.lan", "")])
   expect ask(catalog, "own.lan", "DS") == no_data()
 }

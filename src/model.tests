@@ -2,7 +2,7 @@
 // searches flat lists of records whose names are text.
 import ./client { Response }
 import ./responder
-import ./samples { catalog_of, lan, send }
+import ./samples { address_lines, catalog_of, lan, send, zone_text }
 
 // With so few labels, generated names often overlap.
 table Word | text: Str {
@@ -182,8 +182,10 @@ const type_names = ["A", "AAAA", "NS", "CNAME", "SOA", "PTR", "MX", "TXT", "SRV"
 
 // The additional section may be in any order, and nothing is too large for the size that's asked.
 fn expect_model_answers(files: [File], names: [Text]) {
-  zones = files.map(file => (file.origin.trim_suffix("."), texts(file.lines[1..]).join("\n")))
-  catalog = catalog_of(zones.map(zone => (zone.0, zone.1[..])))
+  catalog = catalog_of(files.map(file => {
+    zone_text(file.origin.trim_suffix("."), texts(file.lines[1..]).join("\n"))
+  }))
+
   for name in Set.of(names) {
     for type_name in type_names {
       bytes = send(catalog, client.edns_query(name, type_name, 4096))
@@ -235,7 +237,7 @@ test "a smaller size keeps whole sets in order, and says if any are missing" (
 ) {
   var sets: List<List<Text>> = [List.filled_by(3, i => "lab.lan. 60 NS n{i}.lab.lan.")]
   for i, count in counts {
-    sets.push(List.filled_by(count, n => "n{i}.lab.lan. 60 A 10.0.0.{n}"))
+    sets.push(address_lines("n{i}.lab.lan. 60", count).lines().map(line => copy line))
   }
 
   if has_alias { sets.insert(0, ["www.lan. 60 CNAME lab.lan."]) }

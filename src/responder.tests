@@ -1,5 +1,5 @@
 import ./client { message, opt, option, question }
-import ./samples { ask, lan, send }
+import ./samples { alias_lines, ask, lan, send }
 
 // Fails the test unless both transports give the same reply.
 fn reply_for(datagram: [u8]) -> List<u8>? {
@@ -133,10 +133,10 @@ test "the caller's size is read from its OPT record, whatever records are around
     after.flat_map(record => record.bytes()),
   ])
   count = before.size + after.size + (if size is none { 0 } else { 1 })
-  asked = message(0, [1, 0, 0, u16(count)], question("n0.lan", "A") + records)
+  asked = message(0, [1, 0, 0, u16(count)], question("n1.lan", "A") + records)
 
   // Each alias takes 19 bytes at most, and the chain is too long for any reply.
-  bytes = send(lan(List.filled_by(230, i => "n{i} CNAME n{i + 1}\n").join("")), asked)
+  bytes = send(lan(alias_lines("n", 230, "end")), asked)
   limit = Int(size else 512).clamp(512, 4096)
   expect limit - 19 < bytes.size <= limit
   expect client.decode(bytes).status

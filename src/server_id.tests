@@ -2,17 +2,14 @@
 import ./catalog { Catalog }
 import ./client { Outline, Response, edns_query, message, opt, option, outline, question }
 import ./reply { ServerId, Transport }
-import ./samples { address_lines, lan, send }
+import ./samples { address_lines, lan, name_server, send }
 
 const east: ServerId = copy "ns-east".bytes
 
 fn letters(count: Int) -> ServerId { List.filled(count, u8('x')) }
 
 fn sample() -> Catalog {
-  lan(
-    "@ NS ns\nns A 10.0.0.1\nlab NS s.lab\ns.lab A 10.0.0.2\nloop CNAME loop\n"
-      + address_lines("pool", 80)
-  )
+  lan(name_server + "lab NS s.lab\ns.lab A 10.0.0.2\nloop CNAME loop\n" + address_lines("pool", 80))
 }
 
 fn asking(name: Str, type_name: Str, size: u16 = 1232) -> List<u8> {

@@ -1,18 +1,9 @@
 // Replies over TCP, up to their full size, and how they compare with those over UDP.
-import ./catalog { Catalog }
 import ./client { Outline, Response, outline }
-import ./samples { address_lines, ask, found, lan, send }
-
-fn zone_with(records: Str) -> Catalog { lan("@ NS ns\nns A 10.0.0.1\n{records}") }
-
-// Lines that lead from `prefix`1 through this many aliases to `end`.
-fn alias_lines(prefix: Str, count: Int, end: Str) -> Text {
-  List.filled_by(count - 1, i => "{prefix}{i + 1} CNAME {prefix}{i + 2}\n").join("")
-    + "{prefix}{count} CNAME {end}\n"
-}
+import ./samples { address_lines, alias_lines, ask, found, lan, name_server, send }
 
 test "a set that's truncated over UDP is whole over TCP, whatever size the query gives" {
-  catalog = zone_with(address_lines("pool", 80))
+  catalog = lan(name_server + address_lines("pool", 80))
   plain = client.query("pool.lan", "A")
   expect outline(send(catalog, plain, :udp)) == Outline { size: 26, status: "NOERROR aa tc" }
   expect outline(send(catalog, plain, :tcp))
@@ -22,7 +13,8 @@ test "a set that's truncated over UDP is whole over TCP, whatever size the query
 }
 
 test "the largest set fits by itself or after one alias, and is left out whole after 40" {
-  catalog = zone_with(address_lines("big", 4062) + "big A 10.1.0.0\n" + alias_lines("b", 40, "big"))
+  catalog =
+    lan(name_server + address_lines("big", 4062) + "big A 10.1.0.0\n" + alias_lines("b", 40, "big"))
   for (name, expected) in [
     ("big.lan", Outline { size: 65_017, status: "NOERROR aa", answers: 4062 }),
     ("b40.lan", Outline { size: 65_035, status: "NOERROR aa", answers: 4063 }),
@@ -34,7 +26,7 @@ test "the largest set fits by itself or after one alias, and is left out whole a
 
 test "the largest set fits with the longest question and an OPT record" {
   name = "{"a".repeat(63)}.".repeat(3) + "b".repeat(57) + ".lan"
-  catalog = zone_with("* TXT " + `"" `.repeat(65_000 - 12))
+  catalog = lan(name_server + "* TXT " + `"" `.repeat(65_000 - 12))
   expect outline(send(catalog, client.edns_query(name, "TXT", 512), :tcp))
     == Outline { size: 65_282, status: "NOERROR aa edns", answers: 1 }
 }
@@ -42,23 +34,23 @@ test "the largest set fits with the longest question and an OPT record" {
 test "a reply can have 65,535 bytes, and a set that needs one more is left out" {
   asked = each(client.query("x.lan", "ANY"), client.edns_query("x.lan", "ANY", 512))
   filling = address_lines("x", 100) + "x TXT " + `"" `.repeat(65_535 - asked.size - 1600 - 12)
-  full = outline(send(zone_with(filling), asked, :tcp))
+  full = outline(send(lan(name_server + filling), asked, :tcp))
   expect full.size == 65_535 and not full.status.contains("tc") and full.answers == 101
 
-  over = client.decode(send(zone_with(filling + `""`), asked, :tcp))
+  over = client.decode(send(lan(name_server + filling + `""`), asked, :tcp))
   expect over.status.contains("tc") and over.answers.size == 100
 }
 
 test "a chain of 1,000 aliases is followed to its end, and a loop of them is shown once" {
   aliases = List.filled_by(999, i => "c{i + 1}.lan. 60 CNAME c{i + 2}.lan.")
-  expect ask(zone_with(alias_lines("c", 1000, "ns")), "c1.lan", "A", :tcp)
+  expect ask(lan(name_server + alias_lines("c", 1000, "ns")), "c1.lan", "A", :tcp)
     == found(aliases + ["c1000.lan. 60 CNAME ns.lan.", "ns.lan. 60 A 10.0.0.1"])
-  expect ask(zone_with(alias_lines("c", 1000, "c1")), "c1.lan", "A", :tcp)
+  expect ask(lan(name_server + alias_lines("c", 1000, "c1")), "c1.lan", "A", :tcp)
     == Response { status: "SERVFAIL aa", answers: aliases + ["c1000.lan. 60 CNAME c1.lan."] }
 }
 
 test "a chain that's too long even for TCP fills the reply, and is truncated" {
-  catalog = zone_with(alias_lines("c", 6000, "gone"))
+  catalog = lan(name_server + alias_lines("c", 6000, "gone"))
   Outline { size, status, .. } = outline(send(catalog, client.query("c1.lan", "A"), :tcp))
   expect status == "NOERROR aa tc" and size > 65_535 - 26  // An alias takes 26 bytes at most.
 }
@@ -66,21 +58,22 @@ test "a chain that's too long even for TCP fills the reply, and is truncated" {
 test "1,000 SRV records come with all of their hosts' addresses" {
   answers = List.filled_by(1000, i => "_x._tcp.lan. 60 SRV 1 2 3 h{i + 1}.lan.")
   additional = List.filled_by(1000, i => "h{i + 1}.lan. 60 A 10.1.{i / 256}.{i % 256}")
-  expect ask(zone_with((answers + additional).join("\n")), "_x._tcp.lan", "SRV", :tcp)
+  expect ask(lan(name_server + (answers + additional).join("\n")), "_x._tcp.lan", "SRV", :tcp)
     == Response { ..found(answers), additional }
 }
 
 test "a referral to 400 servers has all of their addresses" {
   authority = List.filled_by(400, i => "lab.lan. 60 NS s{i + 1}.lab.lan.")
   additional = List.filled_by(400, i => "s{i + 1}.lab.lan. 60 A 10.1.{i / 256}.{i % 256}")
-  expect ask(zone_with((authority + additional).join("\n")), "x.lab.lan", "A", :tcp)
+  expect ask(lan(name_server + (authority + additional).join("\n")), "x.lab.lan", "A", :tcp)
     == Response { status: "NOERROR", authority, additional }
 }
 
 // The client checks that each name is compressed exactly as far as it can be.
 test "a name that lies across the end of a pointer's reach reads back right" {
   padding = `"" `.repeat(each(16_315..16_340))
-  catalog = zone_with("x TXT {padding}\n MX 1 a.bb.cc\n MX 2 d.bb.cc\n MX 3 cc\na.bb.cc A 10.0.0.2")
+  catalog =
+    lan(name_server + "x TXT {padding}\n MX 1 a.bb.cc\n MX 2 d.bb.cc\n MX 3 cc\na.bb.cc A 10.0.0.2")
   response = ask(catalog, "x.lan", "ANY", :tcp)
   expect response.answers[1..].map(record => record.words().last() else "")
     == ["a.bb.cc.lan.", "d.bb.cc.lan.", "cc.lan."]
@@ -116,7 +109,8 @@ test "the TCP reply has what the UDP reply requires, and agrees with one that is
   records: Amount,
   size: u16?,
 ) {
-  catalog = zone_with(alias_lines("c", aliases.count, "end") + ending_lines(ending, records.count))
+  catalog =
+    lan(name_server + alias_lines("c", aliases.count, "end") + ending_lines(ending, records.count))
   type_name = if ending == :mail { "MX" } else { "A" }
   for name in ["c1.lan", "end.lan"] {
     asked = if size is some(stated) {

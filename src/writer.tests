@@ -1,5 +1,5 @@
 import ./client
-import ./samples { ask, lan, send }
+import ./samples { address_lines, ask, lan, send }
 
 // The bytes that follow the question in the reply.
 fn records_for(records: Str, name: Str, type_name: Str) -> List<u8> {
@@ -25,13 +25,13 @@ test "a name that's in the question points there, even after an SRV record has r
 
 test "the host in an SRV record isn't spelled out again for its addresses" {
   host = "{"h".repeat(63)}.".repeat(3) + "lan."
-  addresses = List.filled_by(16, i => "{host} A 10.0.0.{i}\n").join("")
-  expect ask(lan(addresses + "@ SRV 1 2 3 {host}"), "lan", "SRV").additional.size == 16
+  expect ask(lan(address_lines(host, 16) + "@ SRV 1 2 3 {host}"), "lan", "SRV").additional.size
+    == 16
 }
 
 test "30 addresses fit in 512 bytes, thanks to compression, and 31 don't" {
   (count, status, sent) = each((30, "NOERROR aa", 30), (31, "NOERROR aa tc", 0))
-  response = ask(lan(List.filled_by(count, i => "www A 10.0.0.{i}").join("\n")), "www.lan", "A")
+  response = ask(lan(address_lines("www", count)), "www.lan", "A")
   expect response.status == status and response.answers.size == sent
 }
 

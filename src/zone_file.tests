@@ -1,7 +1,6 @@
 import codec
-import ./catalog { Catalog }
 import ./client
-import ./samples { address_lines, ask, catalog_of, found }
+import ./samples { address_lines, ask, catalog_of, found, lan, name_server, zone_text }
 
 const head = "$ORIGIN example.org.\n@ 60 IN SOA ns admin 1 2 3 4 5\n"
 
@@ -13,7 +12,7 @@ fn sets_at(text: Str, name: Str) -> List<Text> {
   sets.map(set => "{set.kind.name} {set.ttl} x{set.values.size}")
 }
 
-fn complaint(text: Str) -> Text {
+fn complaint(text: [u8]) -> Text {
   _ = parse(text) catch e { return "{e.line}: {e.message}" }
   "none"
 }
@@ -71,15 +70,6 @@ test "a carriage return doesn't hide a record, or end up in one" {
   expect complaint(head + line).starts_with("3: ")
 }
 
-// What follows this is line 6.
-const lan_head = "$ORIGIN lan.\n$TTL 60\n@ SOA ns admin 1 2 3 4 60\n@ NS ns\nns A 10.0.0.1\n"
-
-fn served(text: Str) -> Catalog {
-  var catalog = Catalog.new()
-  expect catalog.add(parse(text))
-  catalog
-}
-
 fn unprintable(line: Int, escape: Str) -> Text {
   "{line}: a name has the byte {escape}, which isn't printable ASCII"
 }
@@ -99,12 +89,12 @@ test "a pasted character in a name is a mistake, which gives its first byte" {
     ("\u{feff}$ORIGIN lan.", `\239`),
     ("a..{"é".repeat(200)} A 10.0.0.5", `\195`),
   )
-  expect complaint(lan_head + line) == unprintable(6, escape)
+  expect complaint(zone_text("lan", name_server + line)) == unprintable(6, escape)
 }
 
 test "an escape still puts any byte in a name, and strings and comments may have any" {
   records = [`caf\195\169 A 10.0.0.5`, `my\ printer A 10.0.0.6`, `t TXT "café" é ; naïve`]
-  catalog = served("\u{feff}" + lan_head + records.join("\n"))
+  catalog = catalog_of(["\u{feff}" + zone_text("lan", name_server + records.join("\n"))])
   (name, type_name, value, size) = each(
     ("café.lan", "A", "10.0.0.5", 43),
     ("my printer.lan", "A", "10.0.0.6", 48),
@@ -130,9 +120,7 @@ table Place | text: Str {
 // Gives the file's mistake, if it has one, when the place's byte is written this way.
 fn complaint_at(place: Place, written: [u8]) -> Text {
   ending = if place is :origin { "\n@ 1 SOA . . 1 2 3 4 5" } else { "" }
-  text = "$ORIGIN lan.\n{place.text}{ending}".bytes.replace("%", written)
-  _ = parse(text) catch e { return "{e.line}: {e.message}" }
-  "none"
+  complaint("$ORIGIN lan.\n{place.text}{ending}".bytes.replace("%", written))
 }
 
 test "wherever a name is, a byte that isn't printable ASCII is only accepted as an escape" {
@@ -159,7 +147,7 @@ const generic_form = "the `\\#` form of a value (RFC 3597) isn't supported"
 
 test "a value in RFC 3597's form is a mistake" {
   line = each(`x TXT \# 4 03616263`, `x TXT ( \# 4 03616263 )`, `x CNAME \#`, `x A \# 4 0a000001`)
-  expect complaint(lan_head + line) == "6: {generic_form}"
+  expect complaint(zone_text("lan", name_server + line)) == "6: {generic_form}"
 }
 
 test "a value may have an escaped # in quotes, in a longer word or after its first word" {
@@ -169,7 +157,7 @@ test "a value may have an escaped # in quotes, in a longer word or after its fir
     (`\#4 b`, ["#4", "b"]),
     (`\035 4`, ["#", "4"]),
   )
-  catalog = served(lan_head + `\# TXT ` + written)
+  catalog = lan(name_server + `\# TXT ` + written)
   expect samples.send(catalog, client.query("#.lan", "TXT"))
     .ends_with(strings.flat_map(string => [u8(string.size)] + string.bytes))
   expect ask(catalog, "#.lan", "TXT") == found(["#.lan. 60 TXT {strings.join(" ")}"])
@@ -252,7 +240,7 @@ fn entries_text(prefix: Str, drafts: Drafts) -> Text {
 }
 
 test "a record is served as it was written, in any layout" (drafts: Drafts) {
-  catalog = catalog_of([("lan", entries_text("n", drafts))])
+  catalog = lan(entries_text("n", drafts))
   for i, (sample, _) in drafts {
     expect ask(catalog, "n{i}.lan", "ANY")
       == found(["n{i}.lan. 60 {sample.type_name} {sample.shown}"])
@@ -264,7 +252,7 @@ test "a value in RFC 3597's form is refused as such, for any type, data and layo
   content: List<u8>,
   layout: Layout,
 ) {
-  start = samples.zone_text("lan", entries_text("m", before))
+  start = zone_text("lan", entries_text("m", before))
   for type_name in client.type_codes.keys() + ["TYPE16"] {
     for value in [`\#`, `\# ` + "{content.size} {codec.hex(content)}"] {
       expect complaint(start + entry_text("x", type_name, value, layout)).ends_with(generic_form)
@@ -296,7 +284,7 @@ test "a faulty entry among good ones is reported with its own line" (
   fault: Fault,
   after: Drafts,
 ) {
-  start = samples.zone_text("lan", entries_text("m", before))
+  start = zone_text("lan", entries_text("m", before))
   reported = complaint("{start}{fault.text}\n{entries_text("n", after)}")
   expect reported.starts_with("{start.count("\n") + 1}: ")
 }
@@ -308,7 +296,7 @@ test "a damaged file is refused at or after the damage, or else gives well-forme
   after: Drafts,
   damages: List<(u16, Damage)>,
 ) {
-  start = samples.zone_text("lan", entries_text("m", before))
+  start = zone_text("lan", entries_text("m", before))
   var rest = entries_text("n", after).into_bytes()
   for (position, damage) in damages.first_items(4) {
     if rest.is_empty() { break }
