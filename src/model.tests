@@ -1,8 +1,7 @@
 // Compares the server with a slow model, which is written from RFC 1034, RFC 4592 and NOTES.md, and
 // searches flat lists of records whose names are text.
 import ./client { Response }
-import ./responder
-import ./samples { address_lines, catalog_of, lan, send, zone_text }
+import ./samples { catalog_of, send, zone_text }
 
 // With so few labels, generated names often overlap.
 table Word | text: Str {
@@ -224,45 +223,4 @@ test "several zones give the model's answers" (others: Origins, position: u8, dr
   owners = files.flat_map(file => file.lines.map(line => copy line.owner))
   names = owners.flat_map(owner => [owner, "a.{owner}", "c.{owner}", parent_of(owner)])
   expect_model_answers(files, names)
-}
-
-type Count = Int where 1 <= it <= 40
-type Extra = Int where 0 <= it <= 1500
-
-// The reply's sets are an alias, the NS records, and then the addresses of each server.
-test "a smaller size keeps whole sets in order, and says if any are missing" (
-  has_alias: Bool,
-  counts: [Count; 3],
-  extra: Extra,
-) {
-  var sets: List<List<Text>> = [List.filled_by(3, i => "lab.lan. 60 NS n{i}.lab.lan.")]
-  for i, count in counts {
-    sets.push(address_lines("n{i}.lab.lan. 60", count).lines().map(line => copy line))
-  }
-
-  if has_alias { sets.insert(0, ["www.lan. 60 CNAME lab.lan."]) }
-
-  name = if has_alias { "www.lan" } else { "lab.lan" }
-  catalog = lan(sets.flatten().join("\n"))
-  bytes = send(catalog, client.edns_query(name, "A", u16(512 + extra)))
-  response = client.decode(bytes)
-  received = response.answers + response.authority + response.additional
-  expect bytes.size <= 512 + extra
-  expect List.filled_by(sets.size + 1, kept => sets[..kept].flatten()).has(received)
-  expect response.status.contains("tc") == (received != sets.flatten())
-
-  whole_size = send(catalog, client.edns_query(name, "A", 4096)).size
-  expect response.status.contains("tc") == (whole_size > 512 + extra)
-}
-
-test "a damaged query gets a well-formed reply, or none" (changes: List<(u8, u8)>) {
-  var datagram = client.edns_query("www.lan", "MX", 1232)
-  for (position, byte) in changes.first_items(3) {
-    datagram[2 + Int(position) % (datagram.size - 2)] = byte
-  }
-
-  match responder.respond(lan("* MX 1 mail\n A 10.0.0.1"), datagram, each(:udp, :tcp), none) {
-    some(bytes) => _ = client.decode(bytes)
-    none => expect datagram[2] >= 0x80
-  }
 }

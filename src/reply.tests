@@ -1,6 +1,7 @@
 import ./client { Response }
 import ./name { Name }
 import ./record { RecordSet }
+import ./samples { address_lines, lan, send }
 
 const owner: Name = [['x']]
 
@@ -40,4 +41,33 @@ test "a reply can have 512 bytes, and a set that needs one more is left out whol
 test "a truncated reply has the sets before the one that didn't fit, and none after" {
   expect client.decode(encoded([texts([1]), texts([250, 251]), texts([2])], [texts([3])]))
     == Response { status: "NOERROR tc", answers: ["x. 9 TXT t"] }
+}
+
+type Count = Int where 1 <= it <= 40
+type Extra = Int where 0 <= it <= 1500
+
+// The reply's sets are an alias, the NS records, and then the addresses of each server.
+test "a smaller size keeps whole sets in order, and says if any are missing" (
+  has_alias: Bool,
+  counts: [Count; 3],
+  extra: Extra,
+) {
+  var sets: List<List<Text>> = [List.filled_by(3, i => "lab.lan. 60 NS n{i}.lab.lan.")]
+  for i, count in counts {
+    sets.push(address_lines("n{i}.lab.lan. 60", count).lines().map(line => copy line))
+  }
+
+  if has_alias { sets.insert(0, ["www.lan. 60 CNAME lab.lan."]) }
+
+  name = if has_alias { "www.lan" } else { "lab.lan" }
+  catalog = lan(sets.flatten().join("\n"))
+  bytes = send(catalog, client.edns_query(name, "A", u16(512 + extra)))
+  response = client.decode(bytes)
+  received = response.answers + response.authority + response.additional
+  expect bytes.size <= 512 + extra
+  expect List.filled_by(sets.size + 1, kept => sets[..kept].flatten()).has(received)
+  expect response.status.contains("tc") == (received != sets.flatten())
+
+  whole_size = send(catalog, client.edns_query(name, "A", 4096)).size
+  expect response.status.contains("tc") == (whole_size > 512 + extra)
 }

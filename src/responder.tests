@@ -195,3 +195,15 @@ test "a query with EDNS is answered just if it's well formed, and always gets an
       "FORMERR edns"
     }
 }
+
+test "a damaged query gets a well-formed reply, or none" (changes: List<(u8, u8)>) {
+  var datagram = client.edns_query("www.lan", "MX", 1232)
+  for (position, byte) in changes.first_items(3) {
+    datagram[2 + Int(position) % (datagram.size - 2)] = byte
+  }
+
+  match respond(lan("* MX 1 mail\n A 10.0.0.1"), datagram, each(:udp, :tcp), none) {
+    some(bytes) => _ = client.decode(bytes)
+    none => expect datagram[2] >= 0x80
+  }
+}
