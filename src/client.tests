@@ -15,6 +15,8 @@ pub const type_codes: Map<Text, u16> = Map.of_pairs([
   ("DS", 43),
   ("IXFR", 251),
   ("AXFR", 252),
+  ("MAILB", 253),
+  ("MAILA", 254),
   ("ANY", 255),
 ])
 

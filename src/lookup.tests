@@ -1,6 +1,7 @@
 import ./client { Response }
 import ./samples {
-  address_lines, alias_lines, ask, catalog_of, found, lan, no_data, no_such_name, zone_text,
+  address_lines, alias_lines, ask, catalog_of, found, lan, name_server, no_data, no_such_name,
+  zone_text,
 }
 
 test "each kind of record reaches the caller as it was written" {
@@ -198,4 +199,19 @@ test "optional addresses that don't fit are left out whole, and the reply isn't 
 test "a DS query doesn't follow a parent's alias that an inner zone hides" {
   catalog = catalog_of([zone_text("lan", "own CNAME gone"), zone_text("own.lan", "")])
   expect ask(catalog, "own.lan", "DS") == no_data()
+}
+
+test "the root zone answers for names outside the others, and for their DS records" {
+  root = "$ORIGIN .\n$TTL 60\n@ SOA ns.lan. admin.lan. 1 2 3 4 60\n* A 10.0.0.9"
+  catalog = catalog_of([zone_text("lan", name_server), root])
+
+  // The client shows the root's name as nothing.
+  root_soa = " 60 SOA ns.lan. admin.lan. 1 2 3 4 60"
+  (name, type_name, size, response) = each(
+    ("example.org", "A", 45, found(["example.org. 60 A 10.0.0.9"])),
+    ("nope.lan", "A", 71, no_such_name()),
+    ("lan", "DS", 65, Response { status: "NOERROR aa", authority: [root_soa] }),
+  )
+  bytes = samples.send(catalog, client.query(name, type_name), each(:udp, :tcp))
+  expect bytes.size == size and client.decode(bytes) == response
 }

@@ -15,6 +15,20 @@ test "the server ignores noise, and goes on to reply to a query" {
   })
 }
 
+test "a query of 4,097 bytes gets no reply over UDP, and is answered over TCP" {
+  long = client.edns_query("ns.lan", "A", 1232, client.option(12, List.filled(4058, u8(0))))
+  expect long.size == 4097
+  with_server(() => {
+    expect send("ann", long).is_empty()
+    plain = send("ann", client.query("ns.lan", "A"))
+    expect plain.size == 40 and client.decode(plain) == found(["ns.lan. 60 A 10.0.0.1"])
+
+    replies = send_tcp("bob", framed(long))
+    expect replies.map(bytes => bytes.size) == [51]
+    expect client.decode(replies[0]).answers == ["ns.lan. 60 A 10.0.0.1"]
+  })
+}
+
 test "a reply that's truncated over UDP is whole over TCP, on the same port" {
   with_server(() => {
     asked = client.query("pool.lan", "A")

@@ -2,7 +2,7 @@
 import server/scenarios { listen_at, run_command, start_command, udp_listen_at }
 import ./client { framed }
 import ./main
-import ./samples { zone_text }
+import ./samples { name_server, zone_text }
 import ./scenes { send, send_tcp, with_server }
 
 with scenarios
@@ -31,6 +31,29 @@ test "the server doesn't start unless all its zones are good" {
       outcome = run_command("--listen 127.0.0.1:8090 {zones}")
       expect outcome.exit_code == 2 and outcome.stdout == ""
       expect outcome.stderr.contains(complaint)
+    },
+  )
+}
+
+test "the server reports one mistake with its line, even if another zone would hide it" {
+  (records, complaint) = each(
+    (zone_text("lan", "").lines()[2], "6: a zone has only one SOA record"),
+    ("a.lab A 10.0.0.9\na.lab CNAME ns", "7: a name with a CNAME record can't have any other"),
+    ("x A 10.0.0\ny MX mail", "6: `10.0.0` isn't an IPv4 address"),
+    ("x A 10.0.0\ny TXT \"a", "7: a quote is never closed"),
+  )
+  zones = each("--zone outer", "--zone outer --zone inner", "--zone inner --zone outer")
+  scenarios.run(
+    main.main,
+    autostart: false,
+    files: [
+      ("outer", zone_text("lan", name_server + records)),
+      ("inner", zone_text("lab.lan", "")),
+    ],
+    () => {
+      outcome = run_command("--listen 127.0.0.1:8090 {zones}")
+      expect outcome.exit_code == 2 and outcome.stdout == ""
+      expect outcome.stderr.lines() == ["nameserver: outer:{complaint}"]
     },
   )
 }

@@ -1,5 +1,5 @@
-import ./client { message, opt, option, question }
-import ./samples { alias_lines, ask, lan, send }
+import ./client { Outline, message, opt, option, outline, question }
+import ./samples { alias_lines, ask, lan, name_server, send }
 
 // Fails the test unless both transports give the same reply.
 fn reply_for(datagram: [u8]) -> List<u8>? {
@@ -58,6 +58,17 @@ test "a zone transfer isn't implemented" {
   expect ask(lan(""), "lan", each("AXFR", "IXFR")).status == "NOTIMP"
 }
 
+test "transfers and groups of mail records get NOTIMP in any zone, unless the class is refused" {
+  (asked, size, status) = each(
+    (question("lan", "MAILA"), 21, "NOTIMP"),
+    (question("lan", "MAILB"), 21, "NOTIMP"),
+    (question("lan", "AXFR", class: 3), 21, "REFUSED"),
+    (question("example.org", "AXFR"), 29, "NOTIMP"),
+  )
+  bytes = send(lan(name_server), message(0, [1, 0, 0, 0], asked), each(:udp, :tcp))
+  expect outline(bytes) == Outline { size, status }
+}
+
 test "only the Internet class is served" {
   (class, status) = each((1, "NOERROR aa"), (255, "NOERROR aa"), (3, "REFUSED"))
   asked = message(0, [1, 0, 0, 0], question("lan", "SOA", u16(class)))
@@ -74,6 +85,12 @@ test "an OPT record is answered with our own size, and none of the caller's opti
 test "a later version of EDNS is refused" {
   asked = message(0, [1, 0, 0, 1], question("lan", "SOA") + opt(size: 512, version: 1))
   expect client.decode(send(lan(""), asked)) == client.Response { status: "BADVERS edns" }
+}
+
+test "an update with EDNS gets NOTIMP, unless its version is refused" {
+  (version, status) = each((0, "NOTIMP edns"), (1, "BADVERS edns"))
+  update = message(0x2800, [1, 0, 0, 1], question("lan", "SOA") + opt(version: u8(version)))
+  expect outline(send(lan(name_server), update, each(:udp, :tcp))) == Outline { size: 32, status }
 }
 
 test "a caller with EDNS gets an OPT record with its format error" {

@@ -5,7 +5,7 @@ import sockets
 import server/scenarios { udp_connect_to, write_bytes }
 import ./client { framed, unframed }
 import ./main
-import ./samples { address_lines, zone_text }
+import ./samples { address_lines, name_server, zone_text }
 
 // The simulated network shows a caller's address only in its key. So this makes one up from that,
 // and puts them all in one subnet.
@@ -41,7 +41,7 @@ pub fn with_server(scenario: fn()) {
     () => with sockets.Sockets = CallerAddresses {} { main.main() },
     settings: ["--listen", "127.0.0.1:8090", "--zone", "lan.zone", "--zone", "lab.zone"],
     files: [
-      ("lan.zone", zone_text("lan", "www A 10.0.0.1\n" + address_lines("pool", 80))),
+      ("lan.zone", zone_text("lan", name_server + "www A 10.0.0.1\n" + address_lines("pool", 80))),
       ("lab.zone", zone_text("lab", "www A 10.0.0.2")),
     ],
     scenario,

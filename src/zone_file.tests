@@ -70,6 +70,13 @@ test "a carriage return doesn't hide a record, or end up in one" {
   expect complaint(head + line).starts_with("3: ")
 }
 
+test "an escape puts a carriage return in a string" {
+  catalog = lan(name_server + `t TXT "a\013b"`)
+  bytes = samples.send(catalog, client.query("t.lan", "TXT"), each(:udp, :tcp))
+  expect bytes.size == 39 and bytes.ends_with([0, 4, 3, 97, 13, 98])
+  expect client.decode(bytes) == found(["t.lan. 60 TXT a\rb"])
+}
+
 fn unprintable(line: Int, escape: Str) -> Text {
   "{line}: a name has the byte {escape}, which isn't printable ASCII"
 }
@@ -185,6 +192,13 @@ test "a set can have exactly 65,000 bytes, in one record or in several, even if 
   first = start + "{owner} TXT {strings_counting(40_000)}\n"
   expect complaint(first + " TXT {strings_counting(25_000)}") == "none"
   expect complaint(first + " TXT (\n{strings_counting(25_001)} )") == "5: {too_large}"
+}
+
+test "a value that no message could hold is refused as such, before any other conflict" {
+  owner = each("www", "outside.")
+  expect complaint(head + "{owner} TXT {strings_counting(12 + 65_536)}")
+    == "3: a record is over 65535 bytes"
+  expect complaint(head + "www TXT {strings_counting(12 + 65_535)}") == "3: {too_large}"
 }
 
 test "a record counts as 12 bytes and its value, with its names in full" {
