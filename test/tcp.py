@@ -5,41 +5,23 @@ import select
 import signal
 import socket
 import struct
-import subprocess
 import time
 from contextlib import ExitStack, contextmanager, suppress
 
-A, AXFR = 1, 252
-NOERROR, FORMERR, NXDOMAIN, NOTIMP = 0, 1, 3, 4
-NSID, PADDING = 3, 12
+from harness import (
+    AXFR, FORMERR, NOERROR, NOTIMP, NSID, NXDOMAIN, ZONE_FILE, ZONE_HEAD, Summary, ask_udp, query,
+    refusal, running, summary,
+)
+
 ESTABLISHED = 1
 
 
 def write_zone():
-    with open("tcp.zone", "w") as zone:
-        zone.write("$ORIGIN lan.\n$TTL 60\n@ SOA ns admin 1 2 3 4 5\n@ NS ns\nns A 10.0.0.1\n")
+    with open(ZONE_FILE, "w") as zone:
+        zone.write(ZONE_HEAD + "@ NS ns\nns A 10.0.0.1\n")
         for name, count in [("pool", 80), ("big", 4062)]:
             zone.writelines(f"{name} A 10.1.{i // 256}.{i % 256}\n" for i in range(count))
         zone.writelines(f"c{i} CNAME c{i + 1}\n" for i in range(6000))
-
-
-def command(port):
-    return [os.environ["PROGRAM"], "--listen", f"127.0.0.1:{port}", "--zone", "tcp.zone"]
-
-
-@contextmanager
-def running(port=0, options=(), log=None):
-    """Gives a server and its address. Afterward, SIGTERM has to stop it within three seconds."""
-    server = subprocess.Popen([*command(port), *options], stdout=subprocess.PIPE, stderr=log, text=True)
-    try:
-        line = server.stdout.readline()
-        assert line.startswith("listening on 127.0.0.1:"), line
-        yield server, ("127.0.0.1", int(line.split(":")[1]))
-        server.terminate()
-        assert server.wait(3) == 0
-        assert server.stdout.read() == ""
-    finally:
-        server.kill()
 
 
 @contextmanager
@@ -51,19 +33,6 @@ def one_core():
         yield
     finally:
         os.sched_setaffinity(0, cores)
-
-
-def query(name, type_code=A, id=7, questions=1):
-    labels = b"".join(bytes([len(label)]) + label.encode() for label in name.split("."))
-    question = labels + struct.pack(">BHH", 0, type_code, 1)
-    return struct.pack(">6H", id, 0, questions, 0, 0, 0) + question * questions
-
-
-def padded_query(size, id, name="ns.lan", option=PADDING):
-    start = query(name, id=id)
-    padding = size - len(start) - 15
-    opt = struct.pack(">BHHIHHH", 0, 41, 512, 0, padding + 4, option, padding) + bytes(padding)
-    return start[:11] + b"\1" + start[12:] + opt
 
 
 def framed(message):
@@ -93,19 +62,6 @@ def ask_tcp(address, message, source="127.0.0.1"):
         return ask_on(caller, message)
 
 
-def ask_udp(address, message):
-    with socket.socket(socket.AF_INET, socket.SOCK_DGRAM) as caller:
-        caller.settimeout(20)
-        caller.sendto(message, address)
-        return caller.recv(65536)
-
-
-def summary(reply):
-    """Returns the reply's id, its code, whether it's truncated, and its number of answers."""
-    id, flags, _, answers = struct.unpack(">4H", reply[:8])
-    return id, flags & 15, bool(flags & 0x200), answers
-
-
 def is_open(caller):
     """Whether the server has yet to close the connection. This reads none of its replies."""
     return caller.getsockopt(socket.IPPROTO_TCP, socket.TCP_INFO, 1)[0] == ESTABLISHED
@@ -126,14 +82,16 @@ def check_sizes(address):
     assert len(ask_udp(address, query("pool.lan"))) == 26
     assert len(ask_tcp(address, query("pool.lan"))) == 1306
     big = ask_tcp(address, query("big.lan"))
-    assert (len(big), summary(big)) == (65_017, (7, NOERROR, False, 4062))
-    assert summary(ask_tcp(address, query("c0.lan")))[1:3] == (NOERROR, True)
+    assert (len(big), summary(big)) == (65_017, Summary(NOERROR, answers=4062))
+    chain = summary(ask_tcp(address, query("c0.lan")))
+    assert chain.code == NOERROR and chain.is_truncated
 
     # After the largest query, these begin with the bytes of an HTTP request and a TLS handshake.
     for size, id in [(65_535, 7), (0x4745, 0x5420), (0x1603, 0x0100)]:
-        assert summary(ask_tcp(address, padded_query(size, id))) == (id, NOERROR, False, 1)
+        padded = query("ns.lan", id=id, edns_size=512, size=size)
+        assert summary(ask_tcp(address, padded)) == Summary(NOERROR, answers=1, id=id)
     long_name = query("a." * 32_758 + "b")
-    assert (len(long_name), summary(ask_tcp(address, long_name))[1]) == (65_535, FORMERR)
+    assert (len(long_name), summary(ask_tcp(address, long_name)).code) == (65_535, FORMERR)
 
 
 def check_server_id():
@@ -142,15 +100,14 @@ def check_server_id():
     options = struct.pack(">3H", 259, NSID, 255) + text
     with running(options=["--id", text]) as (_, address):
         for ask, size, name in [(ask_udp, 4096, "ns.lan"), (ask_tcp, 65_535, "big.lan")]:
-            plain = ask(address, padded_query(size, 7, name))
-            assert ask(address, padded_query(size, 7, name, NSID)) == plain[:-2] + options
+            plain = ask(address, query(name, edns_size=512, size=size))
+            assert ask(address, query(name, edns_size=512, size=size, option=NSID)) == plain[:-2] + options
 
         # This chain fills the reply, which leaves no room for the ID.
-        plain = ask_tcp(address, padded_query(100, 7, "c0.lan"))
-        assert ask_tcp(address, padded_query(100, 7, "c0.lan", NSID)) == plain
+        plain = ask_tcp(address, query("c0.lan", edns_size=512, size=100))
+        assert ask_tcp(address, query("c0.lan", edns_size=512, size=100, option=NSID)) == plain
 
-    outcome = subprocess.run(command(0) + ["--id", b"caf\xe9"], capture_output=True, timeout=60)
-    assert (outcome.returncode, outcome.stdout) == (2, b"")
+    assert refusal(options=["--id", b"caf\xe9"])[0] == 2
 
 
 def check_half_close(address):
@@ -169,7 +126,7 @@ def check_half_close(address):
                 time.sleep(0.002 if piece_size == 1 else 0)
             caller.shutdown(socket.SHUT_WR)
             received = list(replies(caller))
-        codes = [summary(reply)[:2] for reply in received]
+        codes = [(reply.id, reply.code) for reply in map(summary, received)]
         assert codes == [(1, NOERROR), (2, FORMERR), (3, NOTIMP), (4, NXDOMAIN)]
         assert received[0][-4:] == bytes([10, 0, 0, 1])
 
@@ -179,7 +136,7 @@ def check_half_close(address):
             caller.sendall(b"".join(framed(query("big.lan", id=i)) for i in range(count)) + b"\xff\xffa")
             caller.shutdown(socket.SHUT_WR)
             time.sleep(1)
-            assert [(summary(r)[0], len(r)) for r in replies(caller)] == [(i, 65_017) for i in range(count)]
+            assert [(summary(r).id, len(r)) for r in replies(caller)] == [(i, 65_017) for i in range(count)]
 
 
 def check_many_at_once(address):
@@ -190,7 +147,8 @@ def check_many_at_once(address):
                 caller.sendall(framed(query("ns.lan", id=i)))
             for i, caller in enumerate(callers):
                 reply = next(replies(caller))
-                assert (summary(reply), reply[-4:]) == ((i, NOERROR, False, 1), bytes([10, 0, 0, 1]))
+                assert summary(reply) == Summary(NOERROR, answers=1, id=i)
+                assert reply[-4:] == bytes([10, 0, 0, 1])
 
 
 def check_replacing(address):
@@ -219,7 +177,7 @@ def check_crowding(address, message):
                 with suppress(ConnectionError):
                     caller.sendall(framed(message))
             reply = ask_tcp(address, query("pool.lan"), source="127.0.0.2")
-            assert (len(reply), summary(reply)) == (1306, (7, NOERROR, False, 80))
+            assert (len(reply), summary(reply)) == (1306, Summary(NOERROR, answers=80))
         assert sum(map(is_open, callers)) >= 256
 
 
@@ -301,7 +259,7 @@ def check_restart():
 
 def check_sighup():
     with open("tcp.log", "w") as log, running(log=log) as (server, address), connect(address) as caller:
-        with open("tcp.zone", "a") as zone:
+        with open(ZONE_FILE, "a") as zone:
             zone.write("new A 10.0.0.7\n")
         for _ in range(3):
             server.send_signal(signal.SIGHUP)
@@ -309,15 +267,14 @@ def check_sighup():
         assert server.poll() is None
         check_prompt(ask_udp, address)
         check_prompt(ask_on, caller)
-        assert summary(ask_udp(address, query("new.lan")))[1] == NXDOMAIN
+        assert summary(ask_udp(address, query("new.lan"))).code == NXDOMAIN
     with open("tcp.log") as log:
         assert "only read at the start, so a restart is needed" in log.read()
 
 
 def check_port_taken():
     with socket.create_server(("127.0.0.1", 0)) as other:
-        outcome = subprocess.run(command(other.getsockname()[1]), capture_output=True, timeout=60)
-    assert (outcome.returncode, outcome.stdout) == (1, b"")
+        assert refusal(other.getsockname()[1])[0] == 1
 
 
 write_zone()
