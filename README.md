@@ -78,7 +78,7 @@ Telling whether a query asks for the ID, reading the rest of it the same way whe
 - A query that asks gets exactly the ID, as its reply's one EDNS option. The ID is left out just if the reply is FORMERR or BADVERS, or has no room for it.
 - Asking changes nothing else in the reply.
 
-The claims' terms are in src/rules.stet, src/wire.stet and src/reply.stet. The proofs that a job ends don't say how long it takes, and none covers running out of memory.
+The claims' terms are in src/terms/. The proofs that a job ends don't say how long it takes, and none covers running out of memory.
 
 ## What's only tested
 - That a zone file's text gives the records that it says. The tests draw files in several layouts, with either line ending, with a faulty entry whose line has to be named, and with damaged bytes. They also try every byte in each place that a name can be.

@@ -1,7 +1,7 @@
 // Reads a query from a message (RFC 1035, section 4.1).
 import cursor { Cursor }
 import ./name { Label, Name, max_name_size }
-import ./wire { full_name_end, has_labels, labels_size }
+import ./terms/wire { full_name_end, has_labels, labels_size }
 
 pub const header_size = 12
 pub const opt_type: u16 = 41

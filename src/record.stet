@@ -1,6 +1,6 @@
 // The records that a zone can hold.
 import ./name { Label, Name, max_name_size, wire_size }
-import ./wire { counted_size }
+import ./terms/wire { counted_size }
 
 pub const internet_class: u16 = 1  // the class of every record
 

@@ -1,10 +1,11 @@
 // Writes the part of a reply that follows its header, within a limit on the reply's size.
+import ./lemmas
 import ./name { Label, Name }
 import ./query { Question, header_size }
 import ./record { NamedSet, RecordSet, Strings, Value, internet_class, record_count }
-import ./wire {
-  counted_size, first_sets_end, full_name_end, full_size, full_name_has_endings, has_labels,
-  has_some_sets, labels_size, name_end, record_end, records_end, set_end, strings_bytes, value_end,
+import ./terms/wire {
+  counted_size, first_sets_end, full_name_end, full_size, has_labels, has_some_sets, labels_size,
+  name_end, record_end, records_end, set_end, strings_bytes, value_end,
 }
 
 // There's room for a header and the longest question.
@@ -348,7 +349,7 @@ fn Writer.remember_endings(edit self, name: [Label], at: Size) {
         name_end(message, offset, name[start..]) is not none
       }
     } by {
-      full_name_has_endings(message, at, name, start)
+      lemmas.full_name_has_endings(message, at, name, start)
     }
 
     @remember(name[start..], offset)

@@ -1,7 +1,7 @@
 // The records for one domain, and the search for a name among them.
 import ./name { Label, Name, is_within }
 import ./record { Record, RecordSet, Seconds, Soa, Value, max_set_size }
-import ./wire { counted_size }
+import ./terms/wire { counted_size }
 
 const wildcard_label: Label = ['*']
 

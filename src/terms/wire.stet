@@ -1,8 +1,8 @@
 // How a caller reads a message (RFC 1035, section 4.1), for the claims. Each function is told what
 // to expect at a position. One whose name has `end` returns where that ends, or none if something
 // else is there.
-import ./name { Label }
-import ./record { NamedSet, ShortString, Value }
+import ../name { Label }
+import ../record { NamedSet, ShortString, Value }
 
 pub spec fn labels_size(labels: [Label]) -> Int {
   claim result >= 0
@@ -38,16 +38,6 @@ pub spec fn name_end(message: [u8], at: Int, name: [Label]) -> Int? {
 
   target = (try message.be16(at)) - 0xc000
   if 12 <= target < at and name_end(message, target, name) is not none { at + 2 } else { none }
-}
-
-// A name that's written in full is also there for a caller who follows pointers, as is each ending.
-pub proof fn full_name_has_endings(message: [u8], at: Int, name: [Label], start: Int) {
-  require full_name_end(message, at, name) is not none, 0 <= start <= name.size
-  decreases name.size - start
-  claim name_end(message, at + labels_size(name[..start]), name[start..])
-    == full_name_end(message, at, name)
-
-  if start < name.size { full_name_has_endings(message, at, name, start + 1) }
 }
 
 pub spec fn bytes_end(message: [u8], at: Int, bytes: [u8]) -> Int? {

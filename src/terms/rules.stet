@@ -1,10 +1,10 @@
 // What makes a reply right, for the claims on `lookup.answer` and `responder.respond`. None of this
 // is run, and it mustn't call the code in lookup.stet.
-import ./catalog { Catalog }
-import ./name { Label, Name, is_within }
-import ./record { NamedSet, RecordSet, Value, record_count }
-import ./reply { Reply, Status, Transport }
-import ./zone { Zone, is_well_grouped }
+import ../catalog { Catalog }
+import ../name { Label, Name, is_within }
+import ../record { NamedSet, RecordSet, Value }
+import ../reply { Reply, Status, Transport }
+import ../zone { Zone }
 
 const ds_type: u16 = 43
 const any_type: u16 = 255
@@ -201,7 +201,7 @@ pub spec fn zone_above(catalog: Catalog, name: [Label]) -> read Zone? {
   }
 }
 
-spec fn is_bare(reply: Reply, status: Status) -> Bool {
+pub spec fn is_bare(reply: Reply, status: Status) -> Bool {
   reply.status == status and reply.authority.is_empty()
 }
 
@@ -276,63 +276,6 @@ pub spec fn has_glue(
   every server in servers {
     if server is :ns(host) and is_within(host, domain) {
       every set in addresses(catalog, host) { includes(glue, host, set) }
-    }
-  }
-}
-
-// ## What follows from the rules
-
-pub proof fn too_long_has_many_records(reply: Reply, transport: Transport) {
-  claim if is_too_long(reply, transport) {
-    record_count(reply.answers) + record_count(reply.authority) >= too_many(transport)
-  }
-}
-
-pub proof fn no_wildcard_overrides(
-  catalog: Catalog,
-  zone: Zone,
-  name: [Label],
-  type_code: u16,
-  transport: Transport,
-  reply: Reply,
-) {
-  require is_right(catalog, name, type_code, transport, reply)
-  require catalog.zone_for(name) is some(closest) and identical(closest, zone)
-  require zone.has(name) and not zone.delegates(name)
-  claim gives_own(zone, name, type_code, reply)
-
-  sets = zone.own_sets(name)
-  if reply.answers.first() is some(first) {
-    prove first.owner == name and sets.has(first.set)
-    if reply.answers.size > 1 and is_wanted(first.set, type_code) {
-      second = reply.answers[1]
-      prove second.owner == name and sets.has(second.set) and second.set.kind != first.set.kind
-    }
-  }
-}
-
-pub proof fn published_set_stands_alone(
-  catalog: Catalog,
-  name: [Label],
-  type_code: u16,
-  transport: Transport,
-  reply: Reply,
-  set: RecordSet,
-) {
-  require is_right(catalog, name, type_code, transport, reply)
-  require published_set(catalog, name, type_code) == set
-  claim reply.answers is [named] and named.owner == name and named.set == set
-  claim is_bare(reply, :no_error) and reply.glue.is_empty()
-
-  zone = catalog.zone_for(name) else return
-  sets = zone.sets_for(name) else return
-  prove is_well_grouped(sets)
-  if reply.answers.first() is some(first) {
-    prove first.owner == name and sets.has(first.set)
-    prove first.set == set
-    if reply.answers.size > 1 {
-      second = reply.answers[1]
-      prove second.owner == name and sets.has(second.set) and second.set.kind != first.set.kind
     }
   }
 }
