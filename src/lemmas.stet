@@ -1,9 +1,11 @@
 // Steps of the proofs. None of these is a promise, so change them as the proofs need.
 import ./catalog { Catalog }
+import ./encoder { encode }
 import ./name { Label }
 import ./query { Query, Question }
 import ./record { RecordSet, record_count }
-import ./reply { Reply, ServerId, Transport, encode }
+import ./reply { Reply }
+import ./server_id { ServerId }
 import ./terms/exchange {
   are_alike, does_no_harm, fetches_whole, is_owed_id, ordinary_question, shows_own, shows_referral,
   with_id,
@@ -13,6 +15,7 @@ import ./terms/rules {
   gives_own, is_bare, is_right, is_too_long, is_wanted, must_refer, published_set, too_many,
 }
 import ./terms/wire { full_name_end, labels_size, name_end }
+import ./transport { Transport }
 import ./zone { Zone, is_well_grouped }
 
 // ## What follows from the rules

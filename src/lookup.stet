@@ -2,12 +2,13 @@
 import ./catalog { Catalog }
 import ./name { Label, Name, is_within }
 import ./record { Kind, NamedSet, RecordSet, record_count }
-import ./reply { Reply, Transport }
+import ./reply { Reply }
 import ./terms/rules {
   are_addresses, calls_for, concludes, denies_truly, final_name, has_glue, has_no_repeats,
   has_no_strays, includes, is_answered, is_chain, is_delegated, is_ours, is_referral, is_referred,
   is_right, is_rightful, is_wanted, leads_to, must_refer, too_many, zone_above,
 }
+import ./transport { Transport }
 import ./zone { Delegation, Zone, is_well_grouped }
 
 const ds_type: u16 = 43

@@ -9,9 +9,10 @@ import system
 import tasks
 import server/listener
 import ./catalog { Catalog }
-import ./reply { ServerId, Transport }
 import ./responder
+import ./server_id { ServerId }
 import ./tcp
+import ./transport { Transport }
 import ./zone_file
 
 data Options {

@@ -1,15 +1,18 @@
 // Turns a message into its reply.
 import ./catalog { Catalog }
+import ./encoder
 import ./lemmas
 import ./lookup
 import ./query { Query }
 import ./record { internet_class }
-import ./reply { Reply, ServerId, Status, Transport }
+import ./reply { Reply, Status }
+import ./server_id { ServerId }
 import ./terms/exchange {
   are_alike, does_no_harm, fetches_whole, is_error, is_owed_id, ordinary_question, with_id,
 }
 import ./terms/message { answers_in, conveys, is_acceptable, says_no_such_name, says_truncated }
 import ./terms/rules { is_right, is_too_long }
+import ./transport { Transport }
 
 const any_class: u16 = 255
 
@@ -49,7 +52,7 @@ pub fn respond(catalog: Catalog, message: [u8], transport: Transport, id: Server
 
   request = try query.parse(message)
   chosen = reply_to(catalog, request, transport)
-  encoded = reply.encode(request, chosen, transport, id)
+  encoded = encoder.encode(request, chosen, transport, id)
   proof lemmas.too_long_has_many_records(chosen, transport)
   proof if ordinary_question(request) is some(question) {
     lookup.answer_is_right(catalog, question.name, question.type_code, transport, chosen)

@@ -1,8 +1,9 @@
 // Builds zones for the tests, and asks about them as a caller would.
 import ./catalog { Catalog }
 import ./client { Response }
-import ./reply { ServerId, Transport }
 import ./responder
+import ./server_id { ServerId }
+import ./transport { Transport }
 import ./zone_file
 
 // The SOA of the zone "lan", as it comes with a negative answer.

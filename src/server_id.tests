@@ -1,8 +1,8 @@
 // Replies to callers who ask for the server's ID, and how they compare with the others.
 import ./catalog { Catalog }
 import ./client { Outline, Response, edns_query, message, opt, option, outline, question }
-import ./reply { ServerId, Transport }
 import ./samples { address_lines, lan, name_server, send }
+import ./transport { Transport }
 
 const east: ServerId = copy "ns-east".bytes
 

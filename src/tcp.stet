@@ -4,9 +4,9 @@ import net
 import sockets { Sockets }
 import server/listener { Connection }
 import ./catalog { Catalog }
-import ./reply { ServerId }
 import ./responder
 import ./seats { Ledger, Seats }
+import ./server_id { ServerId }
 
 const patience = 5s
 

@@ -2,7 +2,9 @@
 import ../catalog { Catalog }
 import ../query { Query, Question }
 import ../record { NamedSet }
-import ../reply { ServerId, Status, Transport }
+import ../reply { Status }
+import ../server_id { ServerId }
+import ../transport { Transport }
 import ../zone { Zone }
 import ./message {
   answers_in, asks_for_id, authority_in, code_in, id_bytes, is_acceptable, says_authoritative,

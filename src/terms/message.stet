@@ -1,7 +1,9 @@
 // How a caller reads a whole message, and whether that conveys a Reply.
 import ../query { Query }
 import ../record { record_count }
-import ../reply { Reply, ServerId, Status, Transport }
+import ../reply { Reply, Status }
+import ../server_id { ServerId }
+import ../transport { Transport }
 import ./wire { bytes_end, first_sets_end, has_some_sets }
 
 // These read a header as a caller does (RFC 1035, section 4.1.1).

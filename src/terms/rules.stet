@@ -3,7 +3,8 @@
 import ../catalog { Catalog }
 import ../name { Label, Name, is_within }
 import ../record { NamedSet, RecordSet, Value }
-import ../reply { Reply, Status, Transport }
+import ../reply { Reply, Status }
+import ../transport { Transport }
 import ../zone { Zone }
 
 const ds_type: u16 = 43
