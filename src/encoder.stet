@@ -1,5 +1,5 @@
 // Writes a Reply as a message, within the size that the caller can accept.
-import ./query { Edns, Query, id_option, opt_type }
+import ./query { Edns, Query, opt_type }
 import ./record { NamedSet, record_count }
 import ./reply { Reply, Status }
 import ./server_id { ServerId }
@@ -10,9 +10,8 @@ import ./terms/message {
 import ./transport { Transport }
 import ./writer { Limit, Writer, is_whole_sets, min_record_size }
 
-const plain_size = 512      // Every caller accepts this much.
-const opt_size = 11         // an OPT record with no options
-const option_head_size = 4  // an option's code and length
+const plain_size = 512  // Every caller accepts this much.
+const opt_size = 11     // an OPT record with no options
 
 const response_flag: u16 = 0x8000
 const authoritative_flag: u16 = 0x0400
@@ -21,13 +20,6 @@ const dnssec_ok_flag: u16 = 0x8000
 
 // A reply repeats the query's opcode, and its "recursion desired" and "checking disabled" flags.
 const repeated_flags: u16 = 0x7910
-
-// The caller's size is only about UDP, and one under 512 counts as 512 (RFC 6891, section 6.2.5).
-fn size_limit(query: Query, transport: Transport) -> Int {
-  if transport == :tcp { return transport.max_size }
-  edns = query.edns else return plain_size
-  Int(edns.max_size).clamp(plain_size, transport.max_size)
-}
 
 pub fn encode(query: Query, reply: Reply, transport: Transport, id: ServerId?) -> List<u8> {
   claim is_acceptable(result.size, query, transport)
@@ -69,7 +61,10 @@ pub fn encode(query: Query, reply: Reply, transport: Transport, id: ServerId?) -
   bytes.put_be16(u16(body.authority_count))
   bytes.put_be16(u16(body.additional_count + opt_count))
   bytes.extend(body.bytes)
-  if query.edns is some(edns) { put_opt(edit bytes, edns, status, id, limit) }
+  if query.edns is some(edns) {
+    room = limit - bytes.size - opt_size
+    put_opt(edit bytes, edns, status, server_id.to_send(id, edns.asks_for_id, status, room))
+  }
 
   prove appears_at(bytes, body.bytes, 12)
   prove answers_in(bytes) == body.answer_count
@@ -82,6 +77,13 @@ pub fn encode(query: Query, reply: Reply, transport: Transport, id: ServerId?) -
     or (asks_for_id(query) and id is some(text) and options == id_bytes(text))
   prove has_body(bytes, query, reply, options)
   bytes
+}
+
+// The caller's size is only about UDP, and one under 512 counts as 512 (RFC 6891, section 6.2.5).
+fn size_limit(query: Query, transport: Transport) -> Int {
+  if transport == :tcp { return transport.max_size }
+  edns = query.edns else return plain_size
+  Int(edns.max_size).clamp(plain_size, transport.max_size)
 }
 
 // The question, and the records that fit after it.
@@ -150,7 +152,7 @@ fn flags_for(query: Query, status: Status, is_authoritative: Bool, is_truncated:
   flags
 }
 
-fn put_opt(edit bytes: List<u8>, edns: Edns, status: Status, id: ServerId?, limit: Int) {
+fn put_opt(edit bytes: List<u8>, edns: Edns, status: Status, id: read ServerId?) {
   bytes.push(0)  // Its name is the root.
   bytes.put_be16(opt_type)
   bytes.put_be16(Transport.udp.max_size)
@@ -158,13 +160,9 @@ fn put_opt(edit bytes: List<u8>, edns: Edns, status: Status, id: ServerId?, limi
   bytes.push(0)                                // the version
   bytes.put_be16(edns.flags & dnssec_ok_flag)  // RFC 3225 has this flag repeated.
 
-  // The ID only gets the room that's left over, so that asking for it can't change the answer.
-  is_wanted = edns.asks_for_id and status is not :format_error | :bad_version
-  if is_wanted and id is some(text) and bytes.size + 2 + option_head_size + text.size <= limit {
-    bytes.put_be16(u16(option_head_size + text.size))
-    bytes.put_be16(id_option)
-    bytes.put_be16(u16(text.size))
-    bytes.extend(text)
+  if id is some(text) {
+    bytes.put_be16(u16(server_id.option_size(text)))
+    server_id.put_option(edit bytes, text)
   } else {
     bytes.put_be16(0)  // There are no options.
   }

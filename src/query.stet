@@ -1,11 +1,11 @@
 // Reads a query from a message (RFC 1035, section 4.1).
 import cursor { Cursor }
 import ./name { Label, Name, max_name_size }
+import ./server_id
 import ./terms/wire { full_name_end, has_labels, labels_size }
 
 pub const header_size = 12
 pub const opt_type: u16 = 41
-pub const id_option: u16 = 3  // NSID (RFC 5001)
 
 const response_flag: u16 = 0x8000
 
@@ -131,7 +131,7 @@ fn read_record_head(edit input: Cursor) -> Edns? {
 fn has_id_option(bytes: [u8]) -> Bool {
   var input = cursor.new(bytes), is_found = false
   while not input.is_at_end() {
-    if input.be16() == id_option { is_found = true }
+    if input.be16() == server_id.option_code { is_found = true }
     _value = input.bytes(input.be16())
   }
 
