@@ -28,12 +28,18 @@ pub type Question {
 pub type QuestionBytes = List<u8> where it.size <= max_name_size + 4
 
 // What a caller says about itself in an OPT record (RFC 6891).
-pub data Edns { max_size: u16, version: u8, flags: u16, asks_for_id: Bool = false }
+pub data Edns { max_size: u16, version: u8, flags: u16, asks_for_id: Bool }
 
 // `question` is none unless the message is well formed and has exactly one.
 pub data Query { header: Header, question: Question? = none, edns: Edns? = none }
 
 data Malformed {}
+
+// What comes before a record's value.
+data RecordHead { is_at_root: Bool, type_code: u16, class: u16, ttl: u32 }
+
+// All that we take from an OPT record's options.
+data KnownOptions { has_id: Bool = false }
 
 pub fn Header.is_standard_query(self) -> Bool { (@flags >> 11) & 0xf == 0 }
 
@@ -72,23 +78,51 @@ fn read_sections(bytes: [u8], edit edns: Edns?) -> Question {
     _type_and_class = input.be32()
   }
 
-  for index in 0..other_count + additional_count {
-    is_at_root = input.rest.starts_with([0])
-    found = read_record_head(edit input)
-    if found is not none {
-      is_repeated = edns is not none
-      edns = found
-      if is_repeated or not is_at_root or index < other_count { fail Malformed {} }
-    }
-
-    value = input.bytes(input.be16())
-    if found is some(opt) and opt.version == 0 {
-      edns = Edns { ..opt, asks_for_id: has_id_option(value) }
-    }
-  }
-
+  read_records(edit input, other_count, additional_count, edit edns)
   if question_count != 1 or not input.is_at_end() { fail Malformed {} }
   read_question(edit question_input)
+}
+
+// Skips every record but an OPT. The last of those that's reached sets `edns`, even if it's bad.
+fn read_records(edit input: Cursor, other_count: Int, additional_count: Int, edit edns: Edns?) {
+  for index in 0..other_count + additional_count {
+    head = read_record_head(edit input)
+    if head.type_code != opt_type {
+      _ = read_value(edit input)
+      continue
+    }
+
+    // A query can have one, under the root's name, in its additional section.
+    is_allowed = edns is none and head.is_at_root and index >= other_count
+    (found, is_good) = read_opt(edit input, head, is_allowed)
+    edns = found
+    if not is_good { fail Malformed {} }
+  }
+}
+
+// Reads the rest of an OPT record, and says whether it's good. A bad one asks for nothing.
+fn read_opt(edit input: Cursor, head: RecordHead, is_allowed: Bool) -> (Edns, Bool) {
+  // Its fields are in place of a class and a TTL (RFC 6891, section 6.1.3).
+  [_extended_status, version, flags_high, flags_low] = head.ttl.be_bytes()
+  flags = u16(flags_high) << 8 | flags_low
+  asking_nothing = Edns { max_size: head.class, version, flags, asks_for_id: false }
+
+  if not is_allowed { return (asking_nothing, false) }
+  options = read_options(edit input, version) catch _ { return (asking_nothing, false) }
+  (Edns { ..asking_nothing, asks_for_id: options.has_id }, true)
+}
+
+// Reads an OPT record's value, which has to be whole options, whatever those mean.
+fn read_options(edit input: Cursor, version: u8) -> KnownOptions {
+  var value = cursor.new(read_value(edit input)), options = KnownOptions {}
+  if version > 0 { return options }  // A later version may lay them out in another way.
+
+  while not value.is_at_end() {
+    if value.be16() == server_id.option_code { options.has_id = true }
+    _ = read_value(edit value)
+  }
+
+  options
 }
 
 // The name can't be compressed, since there's no earlier one for it to point to.
@@ -115,28 +149,14 @@ fn read_question(edit input: Cursor) -> Question {
   Question { name, type_code, class, bytes }
 }
 
-// Reads as far as the value's length. Returns none for any record but an OPT, which has its fields
-// in place of a class and a TTL.
-fn read_record_head(edit input: Cursor) -> Edns? {
+fn read_record_head(edit input: Cursor) -> RecordHead {
+  is_at_root = input.rest.starts_with([0])
   skip_name(edit input)
-  type_code = input.be16()
-  max_size = input.be16()
-  _extended_status = input.u8()
-  version = input.u8()
-  flags = input.be16()
-  if type_code == opt_type { Edns { max_size, version, flags } } else { none }
+  RecordHead { is_at_root, type_code: input.be16(), class: input.be16(), ttl: input.be32() }
 }
 
-// Fails unless the bytes are whole options, whatever those mean.
-fn has_id_option(bytes: [u8]) -> Bool {
-  var input = cursor.new(bytes), is_found = false
-  while not input.is_at_end() {
-    if input.be16() == server_id.option_code { is_found = true }
-    _value = input.bytes(input.be16())
-  }
-
-  is_found
-}
+// A record's value follows its length, and so does an option's.
+fn read_value(edit input: Cursor) -> [u8] { input.bytes(input.be16()) }
 
 // A compression pointer ends a name, and is never followed.
 fn skip_name(edit input: Cursor) {
