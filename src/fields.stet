@@ -6,7 +6,11 @@ import ./tokens { Entry, Mistake, Token, find_unescaped, has_escape, unescape }
 
 const dot = ascii_set(".")
 const digits = ascii_set("0123456789")
-const max_value_size = 0xffff  // A record's length is sent in 16 bits.
+
+// A value's length is sent in 16 bits, so a longer one isn't a record at all, and is refused as
+// it's read. Only TXT can be so long. `record.max_set_size` is lower, but is a zone's rule about
+// whole sets, which has its own message and is checked later, when the record is added.
+const max_value_size = 0xffff
 
 // `origin` is what `@` stands for, and what's added to a name that doesn't end in a dot.
 pub type Fields { pub readonly line: Int, rest: [Token], origin: Name? }

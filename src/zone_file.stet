@@ -80,18 +80,25 @@ fn Context.read_record(edit self, edit input: Fields) -> Record {
     word = input.word("a record type")
   }
 
-  if input.is_at(`\#`) {
-    fail input.mistake("the `\\#` form of a value (RFC 3597) isn't supported")
-  }
-
-  kind = Kind.from_name(word.utf8_lossy().lower_ascii())
-    else fail input.mistake("`{word.utf8_lossy()}` isn't a supported record type")
+  kind = supported_kind(word, input)
   @last_ttl = stated_ttl else @last_ttl
   ttl = stated_ttl
     else @default_ttl
     else @last_ttl
     else fail input.mistake("the record needs a TTL, or a $TTL line above it")
   Record { owner, ttl, value: input.value(kind) }
+}
+
+// `word` is a record's type, and `input` is at its value.
+fn supported_kind(word: [u8], input: Fields) -> Kind {
+  // RFC 3597's form can follow any type, even one that's written as a number, like TYPE16. It's
+  // looked for first, so that it gets the same message whether or not we know the type.
+  if input.is_at(`\#`) {
+    fail input.mistake("the `\\#` form of a value (RFC 3597) isn't supported")
+  }
+
+  Kind.from_name(word.utf8_lossy().lower_ascii())
+    else fail input.mistake("`{word.utf8_lossy()}` isn't a supported record type")
 }
 
 fn read_ttl(edit input: Fields) -> Seconds? {
