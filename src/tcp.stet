@@ -11,18 +11,12 @@ import ./server_id { ServerId }
 const patience = 5s
 
 const options: listener.Options = listener.Options {
-  max_connections: 512,
-  max_per_address: 448,  // This keeps the last 64 for addresses that have few.
-  files_per_connection: 0,
-  memory_per_connection: 256 << 10,  // the largest query and reply, and a buffer for each
+  ..seats.options,
   idle_timeout: patience,
   request_read_timeout: patience,
   write_timeout: patience,
   shutdown_timeout: 1s,
   http: true,  // A query's length and id can be any bytes, even those that begin HTTP or TLS.
-
-  // A connection that waits in line isn't read, so it keeps its seat after its caller closes it.
-  queues_new_callers: false,
 }
 
 // Returns once the socket has closed, or the server has been told to stop.
@@ -33,19 +27,20 @@ pub fn serve(socket: net.Conn, catalog: Catalog, id: ServerId?) {
     Log.line("a caller that doesn't read is only timed once its buffer is full: {reason}")
   }
 
-  // One address is owed 256 of the 512. It gets 320, since a connection that it has just closed
-  // still counts until the server notices.
-  share = (options.effective_max_connections() * 5).ceil_div(8)
-  with Seats = Ledger.new(max_per_address: share) {
+  with Seats = Ledger.new(options.effective_max_connections()) {
     listener.serve_on(
       socket,
       options,
       () => seats.accept(socket),
       connection => converse(edit connection, catalog, id),
-      (_, _) => {},
+      end_silently,
     )
   }
 }
+
+// The listener offers a last word to a caller that's turned away or cut off. DNS has none to send,
+// since its only messages from a server are replies.
+fn end_silently(_socket: net.Conn, _reason: listener.EndReason) {}
 
 fn converse(edit connection: Connection, catalog: Catalog, id: ServerId?) {
   loop {
