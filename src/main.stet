@@ -25,7 +25,8 @@ Options is cli.Cli { zone as "--zone", id as "--id TEXT" }
 
 data BadZone { reason: LogLine }
 
-data Sockets { tcp: net.Conn, udp: net.Socket }
+// The two sockets on the server's one port.
+data OpenPort { tcp: net.Conn, udp: net.Socket }
 
 data Datagram { sender: net.Peer, bytes: List<u8> }
 
@@ -111,7 +112,7 @@ fn serve_udp(socket: net.Socket, catalog: Catalog, id: ServerId?) {
 // With port 0, the system picks a port that's free for TCP, and it may be taken for UDP.
 const max_port_picks = 100
 
-fn open_sockets(address: net.Address) -> Sockets {
+fn open_port(address: net.Address) -> OpenPort {
   var picks_left = if address.port.number() == 0 { max_port_picks } else { 1 }
   loop {
     stream = net.listen(address.host, address.port)
@@ -122,7 +123,7 @@ fn open_sockets(address: net.Address) -> Sockets {
       continue
     }
 
-    return Sockets { tcp: stream, udp: datagrams }
+    return OpenPort { tcp: stream, udp: datagrams }
   }
 }
 
@@ -145,12 +146,15 @@ fn main() -> u8 {
   catalog = load_zones(options.zone) catch e { return io.report(2, "nameserver: {e.reason}") }
 
   _serving = serving.begin()
-  sockets = open_sockets(options.listen) catch e { return io.report(1, "nameserver: {e}") }
-  Console.line("listening on {options.listen.line_with_port(local_port(sockets.tcp))}")
+  port = open_port(options.listen) catch e { return io.report(1, "nameserver: {e}") }
+  Console.line("listening on {options.listen.line_with_port(local_port(port.tcp))}")
 
-  tasks.cancel_when(
-    () => tasks.cancel_when(() => serve_udp(sockets.udp, catalog, id), log_hangups),
-    () => tcp.serve(sockets.tcp, catalog, id),
+  // Whichever ends first cancels the others. SIGTERM ends `tcp.serve`, and a socket's failure ends
+  // its own loop. `log_hangups` only ends when it's canceled.
+  _ = tasks.race(
+    () => serve_udp(port.udp, catalog, id),
+    log_hangups,
+    () => tcp.serve(port.tcp, catalog, id),
   )
   if listener.is_stopping() { 0 } else { io.report(1, "nameserver: a socket failed") }
 }
