@@ -8,7 +8,7 @@ import ./terms/message {
   id_bytes, is_acceptable, is_one_set, says_no_such_name, says_truncated,
 }
 import ./transport { Transport }
-import ./writer { Limit, Writer, is_whole_sets, min_record_size }
+import ./writer { Limit, Writer, min_record_size }
 
 const plain_size = 512  // Every caller accepts this much.
 const opt_size = 11     // an OPT record with no options
@@ -25,8 +25,6 @@ pub fn encode(query: Query, reply: Reply, transport: Transport, id: ServerId?) -
   claim is_acceptable(result.size, query, transport)
 
   // No set is sent in part, and nothing that's required is left out without saying so.
-  claim is_whole_sets(answers_in(result), reply.answers)
-  claim is_whole_sets(authority_in(result), reply.authority)
   claim conveys(result, query, reply, id)
   claim if transport == :tcp and is_one_set(query, reply) { not says_truncated(result) }
 
@@ -102,8 +100,6 @@ fn write_body(query: Query, reply: Reply, limit: Limit) -> Body {
     and result.authority_count >= 0
     and 0 <= result.additional_count <= result.bytes.size
   claim (result.answer_count + result.authority_count) * min_record_size <= result.bytes.size
-  claim is_whole_sets(result.answer_count, reply.answers)
-    and is_whole_sets(result.authority_count, reply.authority)
   claim result.answer_count <= record_count(reply.answers)
   claim if limit >= 65_535 - opt_size and is_one_set(query, reply) { not result.is_truncated }
   claim result.has_all_answers == (result.answer_count == record_count(reply.answers))

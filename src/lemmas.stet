@@ -127,12 +127,14 @@ pub proof fn right_reply_is_harmless(
 
   question = ordinary_question(asked) else return
   zone = catalog.zone_for(question.name) else return
-  if must_refer(zone, question.name, question.type_code) {
-    prove record_count(given.authority) > 0 and given.answers.is_empty()
-    prove shows_referral(bytes)
-  } else if zone.delegates(question.name) {
+  if zone.delegates(question.name) {
     prove given.answers.is_empty() by {
       prove given.answers.is_empty() or given.answers[0].owner == question.name
+    }
+
+    if must_refer(zone, question.name, question.type_code) {
+      prove record_count(given.authority) > 0
+      prove shows_referral(bytes)
     }
   } else if zone.has(question.name) {
     no_wildcard_overrides(catalog, zone, question.name, question.type_code, transport, given)

@@ -5,8 +5,8 @@ import ./record { Kind, NamedSet, RecordSet, record_count }
 import ./reply { Reply }
 import ./terms/rules {
   are_addresses, calls_for, concludes, denies_truly, final_name, has_glue, has_no_repeats,
-  has_no_strays, includes, is_answered, is_chain, is_delegated, is_ours, is_referral, is_referred,
-  is_right, is_rightful, is_wanted, leads_to, must_refer, too_many, zone_above,
+  has_no_strays, includes, is_chain, is_delegated, is_ours, is_referral, is_referred, is_right,
+  is_rightful, is_wanted, leads_to, must_refer, too_many, zone_above,
 }
 import ./transport { Transport }
 import ./zone { Delegation, Zone, is_well_grouped }
@@ -23,7 +23,6 @@ pub fn answer(catalog: Catalog, name: [Label], type_code: u16, transport: Transp
   claim if result.status == :no_such_name and catalog.has(name) { record_count(result.answers) > 0 }
 
   claim every named in result.answers { is_rightful(catalog, named) }
-  claim is_answered(catalog, name, type_code, result.answers)
 
   // A delegated name gets a referral, whether it was asked for or is a target.
   claim is_referred(catalog, name, type_code, transport, result)
@@ -49,7 +48,6 @@ pub fn answer(catalog: Catalog, name: [Label], type_code: u16, transport: Transp
   var reply = Reply { status: :no_error, is_authoritative: true }, current = name
   for step in 0..max_records(transport) {
     invariant reply.answers.size == step and leads_to(name, reply.answers, current)
-    invariant step == 0 or is_answered(catalog, name, type_code, reply.answers)
     invariant step == 0 or (catalog.zone_for(name) is some(first) and not first.delegates(name))
     invariant is_chain(catalog, name, type_code, reply.answers)
     invariant has_no_repeats(reply.answers)

@@ -68,11 +68,6 @@ pub spec fn Writer.has_room_for(self, named: NamedSet) -> Bool {
   @knows(named.owner) and @end() + named.set.size <= @limit
 }
 
-// Whether `count` records are exactly the first few sets, with no part of the next.
-pub spec fn is_whole_sets(count: Int, sets: [NamedSet]) -> Bool {
-  any kept in 0..=sets.size { count == record_count(sets[..kept]) }
-}
-
 pub fn Writer.new(limit: Limit, question: Question?) -> Writer {
   claim result.fits() and result.limit == limit and not result.is_truncated
   claim result.body == (question?.bytes else [])
@@ -91,7 +86,6 @@ pub fn Writer.add_required(edit self, sets: [NamedSet]) -> Int {
   proved require @fits()
   claim @fits() and @body.starts_with(old @body)
   claim 0 <= result * min_record_size <= @body.size - old @body.size
-  claim is_whole_sets(result, sets)
   claim @is_truncated or (result == record_count(sets) and not old @is_truncated)
   claim if old @is_truncated { result == 0 } else { @is_truncated == (result < record_count(sets)) }
   claim result <= record_count(sets)

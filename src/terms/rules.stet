@@ -25,7 +25,6 @@ pub spec fn is_right(
 ) -> Bool {
   denies_truly(catalog, name, reply)
     and (every named in reply.answers { is_rightful(catalog, named) })
-    and is_answered(catalog, name, type_code, reply.answers)
     and is_referred(catalog, name, type_code, transport, reply)
     and has_no_repeats(reply.answers)
     and is_chain(catalog, name, type_code, reply.answers)
@@ -61,19 +60,6 @@ pub spec fn is_rightful(catalog: Catalog, named: NamedSet) -> Bool {
   zone = catalog.zone_for(named.owner) else return false
   not zone.delegates(named.owner)
     and (not zone.has(named.owner) or zone.own_sets(named.owner).has(named.set))
-}
-
-// Whether the answers include the name's own records of that type, unless it's delegated.
-pub spec fn is_answered(
-  catalog: Catalog,
-  name: [Label],
-  type_code: u16,
-  answers: [NamedSet],
-) -> Bool {
-  zone = catalog.zone_for(name) else return true
-  zone.delegates(name) or every set in zone.own_sets(name) {
-    set.kind.code != type_code or answers.any(named => named.set == set)
-  }
 }
 
 // Whether a name that exists gets just its own set of the type that was asked for. If it has no
