@@ -4,9 +4,9 @@ import ./name { Label, Name, is_within }
 import ./record { Kind, NamedSet, RecordSet, record_count }
 import ./reply { Reply }
 import ./terms/rules {
-  are_addresses, calls_for, concludes, denies_truly, final_name, has_glue, has_no_repeats,
-  has_no_strays, includes, is_chain, is_delegated, is_ours, is_referral, is_referred, is_right,
-  is_rightful, is_wanted, leads_to, must_refer, too_many, zone_above,
+  are_addresses, calls_for, denies_truly, final_name, has_glue, has_no_repeats, has_no_strays,
+  includes, is_chain, is_delegated, is_referral, is_right, is_rightful, is_wanted, leads_to,
+  must_refer, too_many, zone_above,
 }
 import ./transport { Transport }
 import ./zone { Delegation, Zone, is_well_grouped }
@@ -19,28 +19,13 @@ const any_type: u16 = 255
 fn max_records(transport: Transport) -> Int { transport.max_size / 12 }
 
 pub fn answer(catalog: Catalog, name: [Label], type_code: u16, transport: Transport) -> Reply {
+  claim is_right(catalog, name, type_code, transport, result)
+
+  // Whatever those rules say, a name that exists isn't denied, and a delegated one is referred.
   claim denies_truly(catalog, name, result)
   claim if result.status == :no_such_name and catalog.has(name) { record_count(result.answers) > 0 }
-
-  claim every named in result.answers { is_rightful(catalog, named) }
-
-  // A delegated name gets a referral, whether it was asked for or is a target.
-  claim is_referred(catalog, name, type_code, transport, result)
   claim if catalog.zone_for(name) is some(zone) and must_refer(zone, name, type_code) {
     result.answers.is_empty() and is_referral(result, zone, name)
-  }
-
-  claim is_chain(catalog, name, type_code, result.answers) and has_no_repeats(result.answers)
-  claim result.answers.size >= too_many(transport)
-    or concludes(catalog, final_name(name, type_code, result.answers), type_code, result)
-  claim result.is_authoritative == is_ours(catalog, name, type_code)
-
-  // The additional section only has true addresses, and a referral has all that it needs.
-  claim are_addresses(catalog, result.glue) and are_addresses(catalog, result.extras)
-  claim has_no_strays(catalog, result)
-  claim every servers in result.authority {
-    servers.set.values.size >= too_many(transport)
-      or has_glue(catalog, servers.owner, servers.set.values, result.glue)
   }
 
   if catalog.zone_for(name) is none { return Reply { status: :refused } }
@@ -49,6 +34,7 @@ pub fn answer(catalog: Catalog, name: [Label], type_code: u16, transport: Transp
   for step in 0..max_records(transport) {
     invariant reply.answers.size == step and leads_to(name, reply.answers, current)
     invariant step == 0 or (catalog.zone_for(name) is some(first) and not first.delegates(name))
+    invariant every named in reply.answers { is_rightful(catalog, named) }
     invariant is_chain(catalog, name, type_code, reply.answers)
     invariant has_no_repeats(reply.answers)
     invariant current == final_name(name, type_code, reply.answers)
@@ -88,17 +74,6 @@ pub fn answer(catalog: Catalog, name: [Label], type_code: u16, transport: Transp
   }
 
   reply
-}
-
-pub proof fn answer_is_right(
-  catalog: Catalog,
-  name: [Label],
-  type_code: u16,
-  transport: Transport,
-  given: Reply,
-) {
-  require identical(given, answer(catalog, name, type_code, transport))
-  claim is_right(catalog, name, type_code, transport, given)
 }
 
 // If another zone begins at this name, whether or not it's ours, returns our zone that ends there.
@@ -231,4 +206,8 @@ fn sets_of_type(owner: [Label], sets: [RecordSet], type_code: u16) -> List<Named
   wanted
 }
 
-fn negative_soa(zone: Zone) -> NamedSet { NamedSet { owner: zone.apex, set: zone.negative_soa } }
+fn negative_soa(zone: Zone) -> NamedSet {
+  claim result.set.values is [:soa(_)]  // It names no server, so it needs no glue.
+
+  NamedSet { owner: zone.apex, set: zone.negative_soa }
+}

@@ -11,7 +11,7 @@ import ./terms/exchange {
   are_alike, does_no_harm, fetches_whole, is_error, is_owed_id, ordinary_question, with_id,
 }
 import ./terms/message { answers_in, conveys, is_acceptable, says_no_such_name, says_truncated }
-import ./terms/rules { is_right, is_too_long }
+import ./terms/rules { denies_truly, is_right, is_too_long }
 import ./transport { Transport }
 
 const any_class: u16 = 255
@@ -36,6 +36,7 @@ pub fn respond(catalog: Catalog, message: [u8], transport: Transport, id: Server
       answer = lookup.answer(catalog, question.name, question.type_code, transport)
       conveys(bytes, asked, answer, id)
         and is_right(catalog, question.name, question.type_code, transport, answer)
+        and denies_truly(catalog, question.name, answer)
         and (says_truncated(bytes) or not is_too_long(answer, transport))
         and does_no_harm(bytes, catalog, question)
     } else {
@@ -54,10 +55,6 @@ pub fn respond(catalog: Catalog, message: [u8], transport: Transport, id: Server
   chosen = reply_to(catalog, request, transport)
   encoded = encoder.encode(request, chosen, transport, id)
   proof lemmas.too_long_has_many_records(chosen, transport)
-  proof if ordinary_question(request) is some(question) {
-    lookup.answer_is_right(catalog, question.name, question.type_code, transport, chosen)
-  }
-
   proof lemmas.right_reply_is_harmless(encoded, catalog, request, transport, chosen, id)
   proof if transport == :tcp { lemmas.set_is_fetched(encoded, catalog, request, chosen, id) }
   encoded

@@ -15,7 +15,7 @@ pub spec fn too_many(transport: Transport) -> Int {
   if transport == :udp { 341 } else { 5461 }
 }
 
-// Whether the reply keeps every rule below. `too_many` only excuses one that can't be sent whole.
+// Whether the reply keeps every rule. `too_many` only excuses one that can't be sent whole.
 pub spec fn is_right(
   catalog: Catalog,
   name: [Label],
@@ -23,8 +23,7 @@ pub spec fn is_right(
   transport: Transport,
   reply: Reply,
 ) -> Bool {
-  denies_truly(catalog, name, reply)
-    and (every named in reply.answers { is_rightful(catalog, named) })
+  (every named in reply.answers { is_rightful(catalog, named) })
     and is_referred(catalog, name, type_code, transport, reply)
     and has_no_repeats(reply.answers)
     and is_chain(catalog, name, type_code, reply.answers)
@@ -34,10 +33,7 @@ pub spec fn is_right(
     and are_addresses(catalog, reply.glue)
     and are_addresses(catalog, reply.extras)
     and has_no_strays(catalog, reply)
-    and every servers in reply.authority {
-      servers.set.values.size >= too_many(transport)
-        or has_glue(catalog, servers.owner, servers.set.values, reply.glue)
-    }
+    and has_needed_glue(catalog, transport, reply)
 }
 
 pub spec fn is_too_long(reply: Reply, transport: Transport) -> Bool {
@@ -45,14 +41,7 @@ pub spec fn is_too_long(reply: Reply, transport: Transport) -> Bool {
     or reply.authority.any(named => named.set.values.size >= too_many(transport))
 }
 
-// ## What must never happen
-
-// "No such name" is never said of a name that exists, whether it was asked for or is a target.
-pub spec fn denies_truly(catalog: Catalog, name: [Label], reply: Reply) -> Bool {
-  reply.status != :no_such_name or every end: Name {
-    if leads_to(name, reply.answers, end) { not catalog.has(end) }
-  }
-}
+// ## What a reply may hold
 
 // Whether the set is ours to give under that name: the name isn't delegated, and if it exists, the
 // set is its own and not a wildcard's.
@@ -60,32 +49,6 @@ pub spec fn is_rightful(catalog: Catalog, named: NamedSet) -> Bool {
   zone = catalog.zone_for(named.owner) else return false
   not zone.delegates(named.owner)
     and (not zone.has(named.owner) or zone.own_sets(named.owner).has(named.set))
-}
-
-// Whether a name that exists gets just its own set of the type that was asked for. If it has no
-// such set and no alias, it gets no answers and no error, whatever a wildcard has.
-pub spec fn gives_own(zone: Zone, name: [Label], type_code: u16, reply: Reply) -> Bool {
-  sets = zone.own_sets(name)
-  if sets.first_where(set => set.kind.code == type_code) is some(set) {
-    return reply.answers is [named] and named.owner == name and named.set == set
-  }
-
-  type_code == any_type
-    or sets.any(set => set.kind == :cname)
-    or (reply.answers.is_empty() and reply.status == :no_error)
-}
-
-// The set that we answer with for this name and type, which is the name's own or a wildcard's.
-pub spec fn published_set(catalog: Catalog, name: [Label], type_code: u16) -> RecordSet? {
-  zone = try catalog.zone_for(name)
-  if zone.delegates(name) { return none }
-  try (try zone.sets_for(name)).first_where(set => set.kind.code == type_code)
-}
-
-// Whether `end` is the target of the last of these aliases, or `name` itself if there are none.
-pub spec fn leads_to(name: [Label], aliases: [NamedSet], end: [Label]) -> Bool {
-  last = aliases.last() else return end == name
-  last.set.values.first() is some(:cname(target)) and target == end
 }
 
 // Only a DS query for the very top of a delegated subdomain is the parent's to answer.
@@ -253,6 +216,14 @@ pub spec fn is_delegated(catalog: Catalog, name: [Label]) -> Bool {
   catalog.zone_for(name) is some(zone) and zone.delegates(name)
 }
 
+// Whether a referral has all the addresses that it needs, unless it has too many servers to send.
+spec fn has_needed_glue(catalog: Catalog, transport: Transport, reply: Reply) -> Bool {
+  every servers in reply.authority {
+    servers.set.values.size >= too_many(transport)
+      or has_glue(catalog, servers.owner, servers.set.values, reply.glue)
+  }
+}
+
 // Whether the glue has every address of each of these servers that's inside the subdomain.
 pub spec fn has_glue(
   catalog: Catalog,
@@ -265,4 +236,40 @@ pub spec fn has_glue(
       every set in addresses(catalog, host) { includes(glue, host, set) }
     }
   }
+}
+
+// ## Harms, in their own words
+// These aren't part of `is_right`. They're proved beside it, so that a slip in it would show.
+
+// "No such name" is never said of a name that exists, whether it was asked for or is a target.
+pub spec fn denies_truly(catalog: Catalog, name: [Label], reply: Reply) -> Bool {
+  reply.status != :no_such_name or every end: Name {
+    if leads_to(name, reply.answers, end) { not catalog.has(end) }
+  }
+}
+
+// Whether `end` is the target of the last of these aliases, or `name` itself if there are none.
+pub spec fn leads_to(name: [Label], aliases: [NamedSet], end: [Label]) -> Bool {
+  last = aliases.last() else return end == name
+  last.set.values.first() is some(:cname(target)) and target == end
+}
+
+// Whether a name that exists gets just its own set of the type that was asked for. If it has no
+// such set and no alias, it gets no answers and no error, whatever a wildcard has.
+pub spec fn gives_own(zone: Zone, name: [Label], type_code: u16, reply: Reply) -> Bool {
+  sets = zone.own_sets(name)
+  if sets.first_where(set => set.kind.code == type_code) is some(set) {
+    return reply.answers is [named] and named.owner == name and named.set == set
+  }
+
+  type_code == any_type
+    or sets.any(set => set.kind == :cname)
+    or (reply.answers.is_empty() and reply.status == :no_error)
+}
+
+// The set that we answer with for this name and type, which is the name's own or a wildcard's.
+pub spec fn published_set(catalog: Catalog, name: [Label], type_code: u16) -> RecordSet? {
+  zone = try catalog.zone_for(name)
+  if zone.delegates(name) { return none }
+  try (try zone.sets_for(name)).first_where(set => set.kind.code == type_code)
 }
