@@ -5,7 +5,7 @@ import ./zone { Zone }
 pub type Catalog { zones: Map<Name, Zone> }
   claim every apex, zone in @zones { zone.apex == apex }
 
-  // A zone's apex exists in every zone that it's inside, and so do the names between them.
+  // Promise: a zone's apex exists in every zone that it's inside, and so do the names between.
   claim every inner, _ in @zones {
     every _, outer in @zones { not is_within(inner, outer.apex) or outer.has(inner) }
   }
@@ -29,12 +29,13 @@ spec fn keeps(before: Zone, after: Zone, apexes: [Name]) -> Bool {
 
 // Returns false if there's already a zone for that domain.
 pub fn Catalog.add(edit self, take zone: Zone) -> Bool {
+  // Promise: the zone is added unless there's one for its domain, and no other comes or goes.
   claim result == not (old @zones).has((old zone).apex)
   claim every apex: Name {
     @zones.has(apex) == ((old @zones).has(apex) or apex == (old zone).apex)
   }
 
-  // No zone loses a name or a record, and the new one keeps all of its own.
+  // Promise: no zone loses a name or a record, and the new one keeps all of its own.
   claim every apex, before in old @zones {
     @zones.get(apex) is some(after) and keeps(before, after, [(old zone).apex])
   }
@@ -75,6 +76,8 @@ pub proof fn Catalog.same_zone_as_parent(self, name: [Label]) {
 // Of the zones that the name is within, returns the one that's closest to it.
 pub fn Catalog.zone_for(self, name: [Label]) -> read Zone? {
   from self
+
+  // Promise: only the closest zone answers for a name. The terms rely on this function for that.
   claim if result is some(zone) {
     any start in 0..=name.size {
       @zones.get(name[start..]) is some(closest)

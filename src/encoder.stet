@@ -1,4 +1,5 @@
 // Writes a Reply as a message, within the size that the caller can accept.
+// The claims here are steps toward the promises in responder.stet.
 import ./query { Edns, Query, opt_type }
 import ./record { NamedSet, record_count }
 import ./reply { Reply, Status }

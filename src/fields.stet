@@ -52,6 +52,8 @@ spec fn is_visible(label: [u8], text: [u8]) -> Bool {
 
 pub fn Fields.name(edit self) -> Name {
   claim if succeeds { wire_size(result) <= max_name_size }
+
+  // Promise: each of the name's bytes can be seen in the field, or is the origin's.
   claim if succeeds {
     every label in result {
       is_visible(label, (old @rest)[0].text) or (@origin is some(origin) and origin.has(label))

@@ -1,4 +1,5 @@
 // Finds the records that answer a question (RFC 1034, section 4.3.2).
+// The claims here are steps toward the promises in responder.stet.
 import ./catalog { Catalog }
 import ./name { Label, Name, is_within }
 import ./record { Kind, NamedSet, RecordSet, record_count }

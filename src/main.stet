@@ -30,11 +30,12 @@ data OpenPort { tcp: net.Conn, udp: net.Socket }
 
 data Datagram { sender: net.Peer, bytes: List<u8> }
 
-// The server doesn't listen unless every zone file was read, and none had a mistake.
+// Promise: the server doesn't listen unless every zone file was read, and none had a mistake.
 claim before Net.listen { load_zones returned _ }
 claim before Udp.listen { load_zones returned _ }
 
 fn load_zones(files: [cli.File]) -> Catalog fails BadZone {
+  // Promise: every file is parsed and added, and no mistake or repeated zone is passed over.
   claim if succeeds {
     zone_file.parse.calls.size == files.size
       and zone_file.parse never failed
@@ -67,11 +68,12 @@ fn read_id(given: cli.AnyText?) -> ServerId? fails cli.Error {
     else fail cli.invalid("nameserver", "--id has to be 1 to 255 printable ASCII characters")
 }
 
-// All that's ever sent is the reply that `respond` has just made, with its claims.
+// Promise: all that's ever sent is the reply that `respond` has just made, with its claims.
 claim before Udp.reply(_, _, sent) inside answer {
   last responder.respond returned some(bytes) and bytes == sent
 }
 
+// Promise: there's no other way to send anything.
 claim never uses Udp except [Udp.listen, Udp.receive, Udp.reply]
 claim never uses Net.write except [listener.serve_on, tcp.answer_next]
 
@@ -87,7 +89,7 @@ fn next_datagram(socket: net.Socket) -> tasks.Next<Datagram> {
 }
 
 fn answer(socket: net.Socket, catalog: Catalog, id: ServerId?, datagram: Datagram) {
-  // The reply is to this datagram, goes to its sender, and is sent once.
+  // Promise: the reply is to this datagram, goes to its sender, and is sent once.
   claim before Udp.reply(_, receiver, _) { receiver == datagram.sender }
   claim before responder.respond(zones, asked, transport, told) {
     identical(zones, catalog) and asked == datagram.bytes and transport == :udp and told == id

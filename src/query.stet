@@ -19,6 +19,7 @@ pub type Question {
   pub readonly class: u16,
   pub readonly bytes: QuestionBytes,
 }
+  // Promise: the name, the type and the class are what the bytes say, with the name in lower case.
   claim full_name_end(@bytes, 0, @name) == @bytes.size - 4
   claim @bytes.be16(@bytes.size - 4) == @type_code and @bytes.be16(@bytes.size - 2) == @class
   claim every label in @name {
@@ -46,6 +47,7 @@ pub fn Header.is_standard_query(self) -> Bool { (@flags >> 11) & 0xf == 0 }
 // Returns none for a message that must get no reply. That includes a response, since two servers
 // that replied to each other's replies would never stop.
 pub fn parse(message: [u8]) -> Query? {
+  // Promise: the header and the question that a reply goes by are the caller's own.
   claim if result is some(asked) {
     message.be16(0) == asked.header.id and message.be16(2) == asked.header.flags
   }

@@ -1,4 +1,5 @@
-// Turns a message into its reply.
+// Turns a message into its reply. The promises about what a reply says are all made here, of the
+// very bytes that are sent.
 import ./catalog { Catalog }
 import ./encoder
 import ./lemmas
@@ -18,21 +19,25 @@ const any_class: u16 = 255
 
 // Returns none if the message gets no reply.
 pub fn respond(catalog: Catalog, message: [u8], transport: Transport, id: ServerId?) -> List<u8>? {
+  // Promise: any message is dealt with, and only a response or part of a header gets no reply.
   claim never panics
   claim terminates
   claim (result is none) == (message.size < 12 or message[2] >= 0x80)
+
+  // Promise: the reply is no larger than the caller can accept.
   claim if result is some(bytes) and query.parse(message) is some(asked) {
     is_acceptable(bytes.size, asked, transport)
   }
 
-  // If the name exists, the reply only says "no such name" of the target of an alias that it shows.
+  // Promise: if the name exists, the reply only says "no such name" after an alias that it shows.
   claim if result is some(bytes) and query.parse(message)?.question is some(question) {
     if catalog.has(question.name) and says_no_such_name(bytes) { answers_in(bytes) > 0 }
   }
 
+  // Promise: an ordinary query gets a reply that keeps all the rules and does no harm, or else
+  // whole sets of it marked truncated. Any other query gets an error with no records.
   claim if result is some(bytes) and query.parse(message) is some(asked) {
     if ordinary_question(asked) is some(question) {
-      // The bytes convey a reply that keeps all the rules.
       answer = lookup.answer(catalog, question.name, question.type_code, transport)
       conveys(bytes, asked, answer, id)
         and is_right(catalog, question.name, question.type_code, transport, answer)
@@ -46,7 +51,7 @@ pub fn respond(catalog: Catalog, message: [u8], transport: Transport, id: Server
     }
   }
 
-  // Over TCP, a query for any set that we answer with gets all of it, and is never truncated.
+  // Promise: over TCP, a query for any set that we answer with gets all of it, untruncated.
   claim if transport == :tcp and result is some(bytes) and query.parse(message) is some(asked) {
     fetches_whole(bytes, catalog, asked)
   }
@@ -81,7 +86,8 @@ fn reply_to(catalog: Catalog, request: Query, transport: Transport) -> Reply {
 
 // ## Asking for the ID
 
-// A server with an ID sends the same bytes as one without, apart from that option where it's owed.
+// Promise: a server with an ID sends the same bytes as one without, apart from that option where
+// it's owed.
 pub proof fn id_is_all_that_differs(
   catalog: Catalog,
   message: [u8],
@@ -98,7 +104,7 @@ pub proof fn id_is_all_that_differs(
   lemmas.id_is_appended(asked, reply_to(catalog, asked, transport), transport, id)
 }
 
-// And one without an ID sends the same bytes whether or not it's asked.
+// Promise: a server without an ID sends the same bytes whether or not it's asked.
 pub proof fn asking_changes_no_answer(
   catalog: Catalog,
   one: [u8],

@@ -52,7 +52,7 @@ fn converse(edit connection: Connection, catalog: Catalog, id: ServerId?) {
 spec fn framed(message: [u8]) -> [u8] { big_endian_bytes(message.size, 2) + message }
 
 fn answer_next(edit connection: Connection, catalog: Catalog, id: ServerId?) {
-  // It takes exactly one message from the stream, and sends that message's reply once.
+  // Promise: it takes exactly one message from the stream, and sends that message's reply once.
   claim before responder.respond(zones, _, transport, told) {
     identical(zones, catalog) and transport == :tcp and told == id
   }

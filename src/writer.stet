@@ -1,4 +1,5 @@
 // Writes the part of a reply that follows its header, within a limit on the reply's size.
+// The claims here are steps toward the promises in responder.stet.
 import ./lemmas
 import ./name { Label, Name }
 import ./query { Question, header_size }

@@ -20,7 +20,7 @@ pub type Zone {
 
   claim every _, sets in @nodes { is_well_grouped(sets) }
 
-  // A negative answer has the apex's own SOA, and isn't remembered for longer than that allows.
+  // Promise: a negative answer has the apex's own SOA, and is remembered no longer than it allows.
   claim @nodes.get(@apex) is some([soa_set, ..])
     and soa_set.values is [:soa(soa)]
     and @negative_soa.values == soa_set.values
@@ -117,6 +117,8 @@ spec fn Zone.wildcard_sets(self, name: [Label]) -> [RecordSet]? {
 
 pub fn Zone.new(apex: Name, ttl: Seconds, soa: Soa) -> Zone {
   proved require soa.has_valid_names()
+
+  // Promise: a zone begins with just its SOA record.
   claim result.apex == apex
   claim every name: Name { result.has(name) == is_within(apex, name) }
   claim result.own_sets(apex) is [set]
@@ -180,14 +182,14 @@ pub fn Zone.add_name(edit self, name: [Label]) {
 }
 
 pub fn Zone.add(edit self, record: Record) fails Conflict {
-  // The record's name and its ancestors now exist, and no other name appears or disappears.
+  // Promise: the record's name and its ancestors now exist, and no other name comes or goes.
   claim if succeeds {
     every name: Name {
       @has(name) == ((old self).has(name) or is_within(record.owner, name))
     }
   }
 
-  // The record joins its name's set of that kind, and every other record stays as it was.
+  // Promise: the record joins its name's set of that kind, and every other record stays as it was.
   claim if succeeds {
     is_added(record, (old self).own_sets(record.owner), @own_sets(record.owner))
   }
@@ -196,6 +198,7 @@ pub fn Zone.add(edit self, record: Record) fails Conflict {
     other == record.owner or @own_sets(other) == (old self).own_sets(other)
   }
 
+  // Promise: it's refused exactly if it breaks one of the zone's rules, and then changes nothing.
   claim if fails { identical(self, old self) }
   claim succeeds == (old self).accepts(record)
 

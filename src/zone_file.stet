@@ -14,11 +14,12 @@ type Context {
 }
 
 pub fn parse(text: [u8]) -> Zone fails Mistake {
+  // Promise: any text gives a zone, or a mistake with one of its lines.
   claim never panics
   claim terminates
   claim if fails mistake { has_line(text, mistake.line) }
 
-  // No entry's mistake, and no conflict between records, is passed over.
+  // Promise: no entry's mistake, and no conflict between records, is passed over.
   claim if succeeds { Context.read_entry never failed and Zone.add never failed }
 
   var context = Context {}, built: Zone? = none

@@ -1,5 +1,4 @@
-// What makes a reply right, for the claims on `lookup.answer` and `responder.respond`. None of this
-// is run, and it mustn't call the code in lookup.stet.
+// What makes a Reply right. None of this is run, and it mustn't call the code in lookup.stet.
 import ../catalog { Catalog }
 import ../name { Label, Name, is_within }
 import ../record { NamedSet, RecordSet, Value }
