@@ -43,6 +43,7 @@ proof fn no_wildcard_overrides(
   if reply.answers.first() is some(first) {
     prove first.owner == name and sets.has(first.set)
     if reply.answers.size > 1 and is_wanted(first.set, type_code) {
+      // A second answer would be the same name's, and of another type, so only ANY can have one.
       second = reply.answers[1]
       prove second.owner == name and sets.has(second.set) and second.set.kind != first.set.kind
     }
