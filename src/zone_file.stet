@@ -91,7 +91,7 @@ fn Context.read_record(edit self, edit input: Fields) -> Record {
 }
 
 // `word` is a record's type, and `input` is at its value.
-fn supported_kind(word: [u8], input: Fields) -> Kind {
+inline fn supported_kind(word: [u8], input: Fields) -> Kind {
   // RFC 3597's form can follow any type, even one that's written as a number, like TYPE16. It's
   // looked for first, so that it gets the same message whether or not we know the type.
   if input.is_at(`\#`) {
